@@ -1,0 +1,13 @@
+// A place or a displacement in a plane, in fractions of a pixel.
+pub data Point { x: F64, y: F64 }
+
+pub const origin = Point { x: 0.0, y: 0.0 }
+
+pub fn Point.new(x: F64, y: F64) -> Point { Point { x, y } }
+pub fn Point.of_pixel(x: Int, y: Int) -> Point { Point(F64(x), F64(y)) }
+
+pub fn Point.plus(self, other: Point) -> Point { Point(@x + other.x, @y + other.y) }
+pub fn Point.minus(self, other: Point) -> Point { Point(@x - other.x, @y - other.y) }
+pub fn Point.times(self, factor: F64) -> Point { Point(@x * factor, @y * factor) }
+pub fn Point.length(self) -> F64 { (@x * @x + @y * @y).sqrt() }
+pub fn Point.distance_to(self, other: Point) -> F64 { @minus(other).length() }
