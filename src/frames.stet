@@ -1,0 +1,101 @@
+// The driver's only two buffers of pixels. Other modules see them through a Pair, which can exist
+// only while both hold the same window.
+
+import ../camera { Camera, Exposure, Lamp, Pixels, Window, window_side }
+
+// A sensor that still reads its old window after this many frames is taken to be stuck.
+const max_attempts = 4
+
+// Only a lamp's mirror image, in the cornea or in eyeglasses, is brighter than this.
+const shine_level = 225
+
+pub type CameraFault = no_frame | window_stuck
+
+pub CameraFault is Shown {
+  fn text(self) -> Text {
+    match self {
+      :no_frame => "the camera didn't deliver a frame"
+      :window_stuck => "the camera didn't move its window"
+    }
+  }
+}
+
+// The lamps of a pair's two frames. Their order leaves the pupil above the iris in the difference
+// whichever lamps are used, and daylight always cancels.
+pub table Lighting | first: Lamp? | second: Lamp? {
+  alternating      | :on_axis     | :off_axis
+  on_axis_only     | :on_axis     | none
+  off_axis_only    | none         | :off_axis
+}
+
+// `window` is where the camera says that it read the pixels, or none if they're no whole frame.
+type Frame { window: Window? = none, pixels: Pixels = [[0; window_side]; window_side] }
+
+pub unique type Frames { first: Frame, second: Frame }
+
+pub fn Frames.new() -> Frames { Frames { first: Frame {}, second: Frame {} } }
+
+pub type Pair {
+  first: read Frame,
+  second: read Frame,
+  pub readonly window: Window,
+  pub readonly lighting: Lighting,
+  pub readonly time: Duration,
+}
+  // Frames from different window positions are never subtracted from each other.
+  claim @first.window == @window and @second.window == @window
+
+// Reads a window under each of two lights, and returns what `examine` makes of the pair.
+pub fn Frames.capture<R: Plain>(
+  edit self,
+  window: Window,
+  lighting: Lighting,
+  examine: pure fn(Pair) -> R,
+) -> R {
+  _ = @first.capture(window, lighting.first)
+  time = @second.capture(window, lighting.second)
+  examine(Pair { first: @first, second: @second, window, lighting, time })
+}
+
+// Reads frames until one is of the window that was asked for, and returns its time.
+fn Frame.capture(edit self, window: Window, lamp: Lamp?) -> Duration {
+  claim if succeeds {
+    @window == window
+      and last Camera.capture returned :captured(exposure)
+      and exposure.window == window
+  }
+
+  for _ in 0..max_attempts {
+    @window = none
+    :captured(exposure) = Camera.capture(window, lamp, edit @pixels) else fail CameraFault.no_frame
+    @window = exposure.window
+    if exposure.window == window { return exposure.time }
+  }
+
+  fail CameraFault.window_stuck
+}
+
+pub fn Pair.has(self, x: Int, y: Int) -> Bool { 0 <= x < @window.columns and 0 <= y < @window.rows }
+
+pub fn Pair.difference(self, x: Int, y: Int) -> Int {
+  Int(@first.pixels[y][x]) - Int(@second.pixels[y][x])
+}
+
+// How far a sample exceeds anything that isn't a mirror image, in the frame that's kept for a lamp.
+pub fn Pair.shine(self, lamp: Lamp, x: Int, y: Int) -> Int {
+  max(Int(@frame_for(lamp).pixels[y][x]) - shine_level, 0)
+}
+
+// How many of a row's samples have any shine.
+pub fn Pair.shiny_count(self, lamp: Lamp, y: Int) -> Int {
+  @frame_for(lamp).pixels[y][..@window.columns].count(sample => sample > shine_level)
+}
+
+pub fn Lighting.lights(self, lamp: Lamp) -> Bool { @first == lamp or @second == lamp }
+
+fn Pair.frame_for(self, lamp: Lamp) -> read Frame {
+  match lamp {
+    :on_axis => @first
+    :off_axis => @second
+  }
+}

@@ -1,0 +1,46 @@
+import ../simulator { Simulator }
+
+// The default head is at (48, 48) of this window, and the pupil is 10 pixels above it.
+const around_eye = Window { left: 272, top: 192 }
+
+with Camera = Simulator(noise: 0)
+
+fn difference_at(x: Int, y: Int, lighting: Lighting = :alternating) -> Int {
+  var frames = Frames()
+  frames.capture(around_eye, lighting, pair => pair.difference(x, y))
+}
+
+test "the pupil stands above the iris under every lighting" {
+  (lighting, pupil, iris) = each(
+    (Lighting.alternating, 144, 0),
+    (Lighting.on_axis_only, 150, 50),
+    (Lighting.off_axis_only, -6, -50),
+  )
+
+  expect (difference_at(48, 38, lighting), difference_at(20, 38, lighting)) == (pupil, iris)
+}
+
+test "only the reflections shine" {
+  var frames = Frames()
+  shines = frames.capture(around_eye, :alternating, pair => {
+    [pair.shine(:on_axis, 48, 48), pair.shine(:off_axis, 57, 48), pair.shine(:on_axis, 48, 38)]
+  })
+
+  expect shines == [30, 30, 0]
+  expect frames.capture(around_eye, :alternating, pair => pair.shiny_count(:on_axis, 48)) == 5
+}
+
+test "frames of the old window are thrown away" with Camera = Simulator(noise: 0, window_lag: 3) {
+  expect difference_at(48, 38) == 144
+  expect Camera.capture.calls.size == 5
+}
+
+test "a window that won't move is a fault" with Camera = Simulator(window_lag: 4) {
+  expect difference_at(48, 38) fails :window_stuck
+}
+
+test "half a pair is no pair" {
+  Camera.capture.answer_next(:captured(Exposure { window: around_eye, time: 1ms }))
+  Camera.capture.answer_next(each(:failed, :timed_out, :malformed))
+  expect difference_at(48, 38) fails :no_frame
+}
