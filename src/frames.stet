@@ -2,6 +2,7 @@
 // only while both hold the same window.
 
 import ../camera { Camera, Exposure, Lamp, Pixels, Window, window_side }
+import ./point { Point }
 
 // A sensor that still reads its old window after this many frames is taken to be stuck.
 const max_attempts = 4
@@ -77,6 +78,13 @@ fn Frame.capture(edit self, window: Window, lamp: Lamp?) -> Duration {
 
 pub fn Pair.has(self, x: Int, y: Int) -> Bool { 0 <= x < @window.columns and 0 <= y < @window.rows }
 
+// The column and row that are nearest to a place, or none outside the window.
+pub fn Pair.nearest_sample(self, place: Point) -> (Int, Int)? {
+  x = try place.x.round().to_int(0, @window.columns - 1)
+  y = try place.y.round().to_int(0, @window.rows - 1)
+  (x, y)
+}
+
 pub fn Pair.difference(self, x: Int, y: Int) -> Int {
   Int(@first.pixels[y][x]) - Int(@second.pixels[y][x])
 }
@@ -84,6 +92,10 @@ pub fn Pair.difference(self, x: Int, y: Int) -> Int {
 // How far a sample exceeds anything that isn't a mirror image, in the frame that's kept for a lamp.
 pub fn Pair.shine(self, lamp: Lamp, x: Int, y: Int) -> Int {
   max(Int(@frame_for(lamp).pixels[y][x]) - shine_level, 0)
+}
+
+pub fn Pair.is_shiny(self, x: Int, y: Int) -> Bool {
+  max(@first.pixels[y][x], @second.pixels[y][x]) > shine_level
 }
 
 // How many of a row's samples have any shine.

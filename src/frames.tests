@@ -1,7 +1,5 @@
 import ../simulator { Simulator }
-
-// The default head is at (48, 48) of this window, and the pupil is 10 pixels above it.
-const around_eye = Window { left: 272, top: 192 }
+import ./fixtures { around_eye }
 
 with Camera = Simulator(noise: 0)
 

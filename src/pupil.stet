@@ -1,0 +1,134 @@
+// Finds the pupil's outline, by casting rays from a point inside it until the difference falls.
+// That reads a few hundred of a window's samples, and not all of them.
+
+import math { tau }
+import sorted
+import ./ellipse { Ellipse }
+import ./frames { Pair }
+import ./point { Point, origin }
+
+// Sizes are in the sensor's pixels.
+const min_radius = 6.0
+pub const max_radius = 24
+
+// A pupil looks this round when it's turned 45 degrees from the camera.
+const min_roundness = 0.7
+
+// The least fall in the difference that's an edge, and not noise.
+pub const min_contrast = 20
+
+const ray_count = 32
+const min_edges = 16
+
+// An eyelash or noise may put a few edges further than this from the outline. A lid puts more.
+const edge_tolerance = 0.5
+const max_strays = 2
+
+// How far a reflection's blur reaches past the samples that shine.
+const shine_margin = 2
+
+const directions: List<Point> = List.filled_by(ray_count, ray => {
+  angle = tau * F64(ray) / F64(ray_count)
+  Point(angle.cos(), angle.sin())
+})
+
+// Returns the center of the pupil around `seed`, or none unless there's a whole one.
+pub fn locate(pair: Pair, seed: Point) -> Point? {
+  center = try center_from(pair, seed)
+
+  // Rays from one side of the pupil are too sparse on the other to notice a lid there.
+  if center.distance_to(seed) < min_radius / 3.0 { center } else { center_from(pair, center) }
+}
+
+fn center_from(pair: Pair, seed: Point) -> Point? {
+  level = try level_around(pair, seed)
+  threshold = F64(level - max(level / 4, min_contrast))
+
+  var edges = [origin; ray_count], count = 0, escaped = 0
+  for direction in directions {
+    match cast_ray(pair, seed, direction, threshold) {
+      :edge(distance) => {
+        edges[count] = direction.times(distance)
+        count += 1
+      }
+      :hidden_by_reflection => {}
+      :escaped => escaped += 1
+    }
+  }
+
+  outline = try outline_through(edit edges[..count], max_strays - escaped)
+  is_pupil =
+    min_radius <= outline.radius <= F64(max_radius) and outline.roundness() >= min_roundness
+  if is_pupil { seed.plus(outline.center) } else { none }
+}
+
+// The median difference near a point, which a reflection there can't sway.
+fn level_around(pair: Pair, place: Point) -> Int? {
+  (x, y) = try pair.nearest_sample(place)
+  var levels = [0; 25]
+  for i in 0..25 {
+    (column, row) = (x + 2 * (i % 5 - 2), y + 2 * (i / 5 - 2))
+    if not pair.has(column, row) { return none }
+    levels[i] = pair.difference(column, row)
+  }
+
+  sorted.sort_unstable(edit levels, (a, b) => a < b)
+  levels[12]
+}
+
+// A ray escapes if it finds no edge at all, as across a lid that's as bright as the pupil.
+type RayEnd = edge(F64) | hidden_by_reflection | escaped
+
+// Follows a ray until it leaves the pupil, through any reflection that's inside it.
+fn cast_ray(pair: Pair, seed: Point, direction: Point, threshold: F64) -> RayEnd {
+  var previous = difference_at(pair, seed) else return :escaped
+  for distance in 1..=2 * max_radius {
+    place = seed.plus(direction.times(F64(distance)))
+    level = difference_at(pair, place) else return :escaped
+    if level < threshold and not is_near_shine(pair, place) {
+      if previous < threshold { return :hidden_by_reflection }
+      return :edge(F64(distance) - (threshold - level) / (previous - level))
+    }
+
+    previous = level
+  }
+
+  :escaped
+}
+
+// Interpolates between the four samples around a place, or gives none outside the window.
+fn difference_at(pair: Pair, place: Point) -> F64? {
+  x = try place.x.floor().to_int(0, pair.window.columns - 1)
+  y = try place.y.floor().to_int(0, pair.window.rows - 1)
+  if not pair.has(x + 1, y + 1) { return none }
+
+  across = place.x - F64(x)
+  upper = mix(F64(pair.difference(x, y)), F64(pair.difference(x + 1, y)), across)
+  lower = mix(F64(pair.difference(x, y + 1)), F64(pair.difference(x + 1, y + 1)), across)
+  mix(upper, lower, place.y - F64(y))
+}
+
+fn mix(start: F64, end: F64, share: F64) -> F64 { start + (end - start) * share }
+
+fn is_near_shine(pair: Pair, place: Point) -> Bool {
+  (x, y) = pair.nearest_sample(place) else return false
+  for row in y - shine_margin..=y + shine_margin {
+    for column in x - shine_margin..=x + shine_margin {
+      if pair.has(column, row) and pair.is_shiny(column, row) { return true }
+    }
+  }
+
+  false
+}
+
+// Fits an ellipse to the edges, leaving out up to `strays` of them so that the rest agree with it.
+fn outline_through(edit edges: [Point], strays: Int) -> Ellipse? {
+  for count in reverse max(edges.size - strays, min_edges)..edges.size + 1 {
+    outline = try Ellipse.fit(edges[..count])
+    worst = try edges[..count].find_max_by(edge => outline.distance_to(edge))
+    if outline.distance_to(edges[worst]) <= edge_tolerance { return outline }
+    edges.swap(worst, count - 1)
+  }
+
+  none
+}
