@@ -1,0 +1,47 @@
+import ../camera { Camera, Pixels, Window }
+import ../simulator { Glare, Scene, Simulator }
+import ./fixtures { Pose, around_eye, examine_scene, in_window }
+import ./frames { Frames, Lighting }
+
+fn reflection_in(scene: Scene, lamp: Lamp, lighting: Lighting = :alternating) -> Reflection {
+  examine_scene(scene, lighting, pair => locate(pair, lamp))
+}
+
+test "each lamp's reflection is located to a fraction of a pixel" (pose: Pose, lamp: Lamp) {
+  scene = pose.scene()
+  truth = in_window(scene.reflection(lamp))
+  expect reflection_in(scene, lamp) is :spot(place) and place.distance_to(truth) < 0.5
+}
+
+test "there's none from a shut eye or an unlit lamp" {
+  expect reflection_in(Scene { lid: 1.0 }, each(Lamp.all)) is :absent
+  expect reflection_in(Scene {}, :on_axis, :off_axis_only) is :absent
+}
+
+test "a large patch or a second spot is glare, for its own lamp alone" {
+  scene = Scene {
+    off_axis_glare: each(Glare {}, Glare { offset: Point(-30.0, 20.0), radius: 1.0 }),
+  }
+
+  expect reflection_in(scene, :off_axis) is :glare
+  expect reflection_in(scene, :on_axis) is :spot(_)
+}
+
+type HotPixel {}
+
+HotPixel is Camera {
+  forward sensor
+
+  fn capture(self, window: Window, lamp: Lamp?, edit pixels: Pixels) -> Camera.capture {
+    answer = Camera.capture(window, lamp, edit pixels)
+    pixels[48][0] = 255
+    answer
+  }
+}
+
+test "a hot pixel isn't glare" with Camera = Simulator() {
+  var frames = Frames()
+  with Camera = HotPixel {} {
+    expect frames.capture(around_eye, :alternating, pair => locate(pair, :on_axis)) is :spot(_)
+  }
+}
