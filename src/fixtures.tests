@@ -8,11 +8,6 @@ import ./point { Point }
 // The default head is at (48, 48) of this window, and the pupil is 10 pixels above it.
 pub const around_eye = Window { left: 272, top: 192 }
 
-// Converts a place on the sensor to one in `around_eye`.
-pub fn in_window(place: Point) -> Point {
-  place.minus(Point.of_pixel(around_eye.left, around_eye.top))
-}
-
 pub fn examine_scene<R: Plain>(scene: Scene, lighting: Lighting, examine: pure fn(Pair) -> R) -> R {
   var frames = Frames()
   with Camera = Simulator(scene) { frames.capture(around_eye, lighting, examine) }

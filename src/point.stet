@@ -11,3 +11,8 @@ pub fn Point.minus(self, other: Point) -> Point { Point(@x - other.x, @y - other
 pub fn Point.times(self, factor: F64) -> Point { Point(@x * factor, @y * factor) }
 pub fn Point.length(self) -> F64 { (@x * @x + @y * @y).sqrt() }
 pub fn Point.distance_to(self, other: Point) -> F64 { @minus(other).length() }
+
+// The point that's a share of the way from this one to another.
+pub fn Point.toward(self, other: Point, share: F64) -> Point {
+  @plus(other.minus(self).times(share))
+}

@@ -3,6 +3,7 @@
 import ../camera { Lamp, window_side }
 import ./frames { Pair }
 import ./point { Point }
+import ./windows
 
 // The cornea is so curved that a lamp's image in it is at most this many pixels across.
 const max_span = 8
@@ -15,6 +16,7 @@ pub fn Reflection.place(self) -> Point? {
   if self is :spot(place) { place } else { none }
 }
 
+// A spot's place is in the sensor's pixels.
 pub fn locate(pair: Pair, lamp: Lamp) -> Reflection {
   if not pair.lighting.lights(lamp) { return :absent }
 
@@ -30,7 +32,7 @@ pub fn locate(pair: Pair, lamp: Lamp) -> Reflection {
     if blob.span() > max_span { return :glare }
   }
 
-  if blob.weight == 0 { :absent } else { :spot(blob.center()) }
+  if blob.weight == 0 { :absent } else { :spot(windows.on_sensor(pair.window, blob.center())) }
 }
 
 // A faulty pixel shines alone, while the lens spreads any real light over several.

@@ -1,6 +1,6 @@
 import ../camera { Camera, Pixels, Window }
 import ../simulator { Glare, Scene, Simulator }
-import ./fixtures { Pose, around_eye, examine_scene, in_window }
+import ./fixtures { Pose, around_eye, examine_scene }
 import ./frames { Frames, Lighting }
 
 fn reflection_in(scene: Scene, lamp: Lamp, lighting: Lighting = :alternating) -> Reflection {
@@ -9,7 +9,7 @@ fn reflection_in(scene: Scene, lamp: Lamp, lighting: Lighting = :alternating) ->
 
 test "each lamp's reflection is located to a fraction of a pixel" (pose: Pose, lamp: Lamp) {
   scene = pose.scene()
-  truth = in_window(scene.reflection(lamp))
+  truth = scene.reflection(lamp)
   expect reflection_in(scene, lamp) is :spot(place) and place.distance_to(truth) < 0.5
 }
 

@@ -48,3 +48,8 @@ fn survey_span(side: SensorSide, index: Size, step: Step) -> (Coordinate, Sample
 pub fn on_sensor(window: Window, place: Point) -> Point {
   Point.of_pixel(window.left, window.top).plus(place.times(F64(window.step)))
 }
+
+// The reverse of `on_sensor`.
+pub fn in_window(window: Window, place: Point) -> Point {
+  place.minus(Point.of_pixel(window.left, window.top)).times(1.0 / F64(window.step))
+}

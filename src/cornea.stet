@@ -1,0 +1,30 @@
+// Gives one steady point on the cornea, from whichever lamp's reflection can be seen, so that a
+// calibration outlasts a switch of lamps.
+
+import ../camera { Lamp }
+import ./point { Point }
+
+// How far each new measurement moves the remembered spacing. It's small, to average out noise.
+const learning_rate = 0.05
+
+// The point is the reflection of `anchor`, the first lamp that was ever seen. `spacing` leads from
+// there to the other lamp's, and is known once both have been seen together.
+pub type Cornea { anchor: Lamp? = none, spacing: Point? = none }
+
+pub fn Cornea.new() -> Cornea { Cornea {} }
+
+pub fn Cornea.locate(edit self, on_axis: Point?, off_axis: Point?) -> Point? {
+  if on_axis is none and off_axis is none { return none }
+  if @anchor is none {
+    @anchor = if on_axis is none { :off_axis } else { :on_axis }
+  }
+
+  (direct, other) = if @anchor == :on_axis { (on_axis, off_axis) } else { (off_axis, on_axis) }
+  other_place = other else return direct
+  place = direct else return other_place.minus(try @spacing)
+
+  measured = other_place.minus(place)
+  spacing = (@spacing else measured).toward(measured, learning_rate)
+  @spacing = spacing
+  place.toward(other_place.minus(spacing), 0.5)
+}

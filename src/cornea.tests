@@ -1,0 +1,16 @@
+test "either reflection gives the same point, once both have been seen" {
+  var cornea = Cornea()
+  expect cornea.locate(Point(10.0, 5.0), Point(19.0, 6.0)) == Point(10.0, 5.0)
+  expect cornea.locate(none, Point(29.0, 6.0)) == Point(20.0, 5.0)
+  expect cornea.locate(Point(20.0, 5.0), none) == Point(20.0, 5.0)
+  expect cornea.locate(none, none) is none
+}
+
+test "a lamp that glared from the start isn't trusted alone until the spacing is known" {
+  var cornea = Cornea()
+  expect cornea.locate(none, none) is none
+  expect cornea.locate(none, Point(19.0, 6.0)) == Point(19.0, 6.0)
+  expect cornea.locate(Point(10.0, 5.0), none) is none
+  expect cornea.locate(Point(10.0, 5.0), Point(19.0, 6.0)) == Point(19.0, 6.0)
+  expect cornea.locate(Point(10.0, 5.0), none) == Point(19.0, 6.0)
+}

@@ -1,0 +1,61 @@
+// Keeps a small window on the eye, and measures the eye in each pair of frames.
+
+import ../camera { Sensor }
+import ./cornea { Cornea }
+import ./frames { Frames, Pair }
+import ./point { Point }
+import ./pupil
+import ./reflection { Reflection }
+import ./sample { Sample }
+import ./windows
+
+// Moving the window costs some sensors a few frames, so it stays until the pupil is this far off.
+const slack = 4.0
+
+// An eye that has been out of sight for longer isn't just blinking.
+const longest_blink = 400ms
+
+// `aim` is where the window is centered on the sensor, and `seen_at` is none while the eye is lost.
+pub unique type Tracker {
+  pub readonly sensor: Sensor,
+  frames: Frames = Frames(),
+  cornea: Cornea = Cornea(),
+  aim: Point,
+  seen_at: Duration? = none,
+}
+
+pub fn Tracker.new(sensor: Sensor) -> Tracker {
+  Tracker { sensor, aim: Point.of_pixel(sensor.width / 2, sensor.height / 2) }
+}
+
+pub fn Tracker.sample(edit self) -> Sample {
+  view = @look()
+  time = view.time
+  if view.pupil is some(center)
+      and @cornea.locate(view.on_axis.place(), view.off_axis.place()) is some(anchor) {
+    if center.distance_to(@aim) > slack { @aim = center }
+    @seen_at = time
+    return Sample { time, sight: :offset(center.minus(anchor)) }
+  }
+
+  if @seen_at is some(seen_at) and time - seen_at > longest_blink { @seen_at = none }
+  Sample { time, sight: :gap(if @seen_at is none { :lost } else { :blink }) }
+}
+
+fn Tracker.look(edit self) -> View {
+  aim = @aim
+  @frames.capture(windows.close_up(@sensor, aim), :alternating, pair => View(pair, aim))
+}
+
+// What one pair of frames shows, in the sensor's pixels.
+data View { time: Duration, pupil: Point?, on_axis: Reflection, off_axis: Reflection }
+
+fn View.new(pair: Pair, expected: Point) -> View {
+  center = pupil.locate(pair, windows.in_window(pair.window, expected))
+  View {
+    time: pair.time,
+    pupil: center.map(place => windows.on_sensor(pair.window, place)),
+    on_axis: reflection.locate(pair, :on_axis),
+    off_axis: reflection.locate(pair, :off_axis),
+  }
+}
