@@ -6,6 +6,7 @@ import sorted
 import ./ellipse { Ellipse }
 import ./frames { Pair }
 import ./point { Point, origin }
+import ./windows
 
 // Sizes are in the sensor's pixels.
 const min_radius = 6.0
@@ -32,12 +33,15 @@ const directions: List<Point> = List.filled_by(ray_count, ray => {
   Point(angle.cos(), angle.sin())
 })
 
-// Returns the center of the pupil around `seed`, or none unless there's a whole one.
+// Returns the center of the pupil around `seed`, or none unless there's a whole one. Both are in
+// the sensor's pixels, while the functions below work in the window's.
 pub fn locate(pair: Pair, seed: Point) -> Point? {
-  center = try center_from(pair, seed)
+  start = windows.in_window(pair.window, seed)
+  var center = try center_from(pair, start)
 
   // Rays from one side of the pupil are too sparse on the other to notice a lid there.
-  if center.distance_to(seed) < min_radius / 3.0 { center } else { center_from(pair, center) }
+  if center.distance_to(start) > min_radius / 3.0 { center = try center_from(pair, center) }
+  windows.on_sensor(pair.window, center)
 }
 
 fn center_from(pair: Pair, seed: Point) -> Point? {

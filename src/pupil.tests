@@ -1,11 +1,10 @@
 import ../simulator { Scene }
-import ./fixtures { Percent, Pose, around_eye, examine_scene }
+import ./fixtures { Percent, Pose, examine_scene }
 import ./frames { Lighting }
-import ./windows
 
 // How far the located pupil is from the true one, starting from a seed that's off by `miss`.
 fn error_of(scene: Scene, lighting: Lighting, miss: Point = Point(1.0, -1.0)) -> F64? {
-  truth = windows.in_window(around_eye, scene.pupil())
+  truth = scene.pupil()
   found = try examine_scene(scene, lighting, pair => locate(pair, truth.plus(miss)))
   found.distance_to(truth)
 }

@@ -3,10 +3,12 @@
 import ../camera { Sensor }
 import ./cornea { Cornea }
 import ./frames { Frames, Pair }
+import ./peaks
 import ./point { Point }
 import ./pupil
 import ./reflection { Reflection }
 import ./sample { Sample }
+import ./search { Search }
 import ./windows
 
 // Moving the window costs some sensors a few frames, so it stays until the pupil is this far off.
@@ -20,6 +22,7 @@ pub unique type Tracker {
   pub readonly sensor: Sensor,
   frames: Frames = Frames(),
   cornea: Cornea = Cornea(),
+  search: Search = Search(),
   aim: Point,
   seen_at: Duration? = none,
 }
@@ -29,12 +32,15 @@ pub fn Tracker.new(sensor: Sensor) -> Tracker {
 }
 
 pub fn Tracker.sample(edit self) -> Sample {
+  if @seen_at is none and @search.next_lead(edit @frames, @sensor) is some(lead) { @aim = lead }
+
   view = @look()
   time = view.time
   if view.pupil is some(center)
       and @cornea.locate(view.on_axis.place(), view.off_axis.place()) is some(anchor) {
     if center.distance_to(@aim) > slack { @aim = center }
     @seen_at = time
+    @search = Search()
     return Sample { time, sight: :offset(center.minus(anchor)) }
   }
 
@@ -51,11 +57,15 @@ fn Tracker.look(edit self) -> View {
 data View { time: Duration, pupil: Point?, on_axis: Reflection, off_axis: Reflection }
 
 fn View.new(pair: Pair, expected: Point) -> View {
-  center = pupil.locate(pair, windows.in_window(pair.window, expected))
   View {
     time: pair.time,
-    pupil: center.map(place => windows.on_sensor(pair.window, place)),
+    pupil: find_pupil(pair, expected),
     on_axis: reflection.locate(pair, :on_axis),
     off_axis: reflection.locate(pair, :off_axis),
   }
+}
+
+// The pupil is nearly always where it's expected, and only otherwise is the whole window scanned.
+fn find_pupil(pair: Pair, expected: Point) -> Point? {
+  pupil.locate(pair, expected) else pupil.locate(pair, try peaks.highest(pair))
 }

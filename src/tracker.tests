@@ -1,21 +1,31 @@
 import ../camera { Camera }
 import ../simulator { Scene, Simulator, Sitter }
+import ./fixtures { Percent, Pose }
 
 with Camera, Sitter = Simulator()
 
 // Whether the next sample has the offset that the simulated eye truly has.
-fn Tracker.sees_eye(edit self) -> Bool {
+fn Tracker.sees_eye(edit self, tolerance: F64 = 0.5) -> Bool {
   sight = @sample().sight
   scene = Sitter.scene()
-  sight is :offset(offset) and offset.distance_to(scene.pupil().minus(scene.head)) < 0.5
+  sight is :offset(offset) and offset.distance_to(scene.pupil().minus(scene.head)) < tolerance
+}
+
+fn Tracker.finds_eye(edit self, samples: Size, tolerance: F64 = 0.5) -> Bool {
+  for _ in 0..samples {
+    if @sees_eye(tolerance) { return true }
+  }
+
+  false
 }
 
 test "the window follows a moving head" {
-  Sitter.set_scene(Scene { head_speed: Point(-300.0, 200.0) })
   var tracker = Tracker(Camera.sensor())
+  expect tracker.sees_eye()
+  Sitter.set_scene(Scene { head_speed: Point(-300.0, 200.0) })
   for _ in 0..100 { expect tracker.sample().sight is :offset(_) }
   expect Sitter.scene().head.x < 210.0 and tracker.aim.distance_to(Sitter.scene().pupil()) < 6.0
-  expect Camera.capture.calls.all(call => call.args.window.width() == 96)
+  expect Camera.capture.calls[2..].all(call => call.args.window.width() == 96)
 }
 
 test "the lamps alternate, and the window stays on a still eye" {
@@ -26,7 +36,8 @@ test "the lamps alternate, and the window stays on a still eye" {
     expect call.args.lamp == if i % 2 == 0 { :on_axis } else { :off_axis }
   }
 
-  expect calls.size == 10 and calls[2..].all(call => call.args.window == calls[2].args.window)
+  // The first pair is the survey, and the second is at its lead.
+  expect calls.size == 12 and calls[4..].all(call => call.args.window == calls[4].args.window)
 }
 
 test "a shut eye is a blink for 400 ms, and then lost" {
@@ -38,4 +49,49 @@ test "a shut eye is a blink for 400 ms, and then lost" {
 
   Sitter.set_scene(Scene {})
   expect tracker.sees_eye()
+}
+
+test "an eye is found anywhere on the sensor" (pose: Pose, across: Percent, down: Percent) {
+  // The margin keeps the largest pupil on the sensor, wherever it looks.
+  head = Point(40.0 + 5.6 * F64(across), 42.0 + 4.1 * F64(down))
+  Sitter.set_scene(Scene { ..pose.scene(), head })
+  var tracker = Tracker(Camera.sensor())
+  expect tracker.finds_eye(8, tolerance: 1.0)  // The smallest pupils are located less exactly.
+}
+
+test "an eye that moved during a blink is found again" {
+  var tracker = Tracker(Camera.sensor())
+  expect tracker.sees_eye()
+  Sitter.blink(200ms)
+  for _ in 0..20 { _ = tracker.sample() }
+  Sitter.set_scene(Scene { head: Point(90.0, 400.0) })
+  expect tracker.finds_eye(90)
+}
+
+test "a head may leave by any edge, and come back" {
+  (head, head_speed) =
+    each((Point(60.0, 60.0), Point(-500.0, -500.0)), (Point(580.0, 430.0), Point(500.0, 500.0)))
+
+  Sitter.set_scene(Scene { head })
+  var tracker = Tracker(Camera.sensor())
+  expect tracker.sees_eye()
+  Sitter.set_scene(Scene { head, head_speed })
+  for _ in 0..130 { _ = tracker.sample() }
+  expect tracker.sample().sight == :gap(:lost)
+
+  Sitter.set_scene(Scene {})
+  expect tracker.finds_eye(3)
+}
+
+test "the smallest sensor works, and so does one that takes several surveys" {
+  (sensor, head) = each(
+    (Sensor { width: 96, height: 96 }, Point(48.0, 55.0)),
+    (Sensor { width: 1920, height: 1080 }, Point(1800.0, 1000.0)),
+    (Sensor { width: 1920, height: 1080 }, Point(767.5, 200.0)),
+  )
+
+  with Camera, Sitter = Simulator(Scene { head }, sensor, window_lag: 2) {
+    var tracker = Tracker(sensor)
+    expect tracker.finds_eye(6)
+  }
 }

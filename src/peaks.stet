@@ -1,0 +1,69 @@
+// Finds places that may be a pupil: where the difference stands above everything around it.
+
+import ./frames { Pair }
+import ./point { Point }
+import ./pupil { max_radius, min_contrast }
+import ./windows
+
+// From a pupil's center, this many of the sensor's pixels reach the iris.
+const iris_reach = max_radius + 4
+
+// A peak has to stay high for this far along a diagonal each way, which a reflection doesn't.
+const plateau_reach = 3
+
+// The most prominent peak that isn't near any of `known`. Both are in the sensor's pixels.
+pub fn highest(pair: Pair, known: [Point] = []) -> Point? {
+  reach = Reach(pair.window.step)
+  stride = max(reach.plateau, 1)
+  var best: Point? = none, to_beat = min_contrast
+  for y in 0..pair.window.rows by stride {
+    for x in 0..pair.window.columns by stride {
+      height = prominence(pair, x, y, reach, to_beat) else continue
+      place = windows.on_sensor(pair.window, Point.of_pixel(x, y))
+      if known.any(other => other.distance_to(place) < F64(iris_reach)) { continue }
+      best = place
+      to_beat = height
+    }
+  }
+
+  best
+}
+
+// The distances above, in a window's samples.
+data Reach { plateau: Int, straight: Int, diagonal: Int }
+
+fn Reach.new(step: Int) -> Reach {
+  Reach {
+    plateau: plateau_reach / step,
+    straight: iris_reach.ceil_div(step),
+    diagonal: (iris_reach * 5 / 7).ceil_div(step),
+  }
+}
+
+// How far a sample stands above a ring around it, or none unless that's more than `to_beat`.
+fn prominence(pair: Pair, x: Int, y: Int, reach: Reach, to_beat: Int) -> Int? {
+  Reach { plateau, straight, diagonal } = reach
+  if not pair.has(x - plateau, y - plateau) or not pair.has(x + plateau, y + plateau) {
+    return none
+  }
+
+  if pair.is_shiny(x, y) { return none }
+
+  level = min(pair.difference(x - plateau, y - plateau), pair.difference(x + plateau, y + plateau))
+  var lowest: Int? = none
+  for (across, down) in [
+    (straight, 0),
+    (0, straight),
+    (diagonal, diagonal),
+    (diagonal, -diagonal),
+  ] {
+    for (column, row) in [(x + across, y + down), (x - across, y - down)] {
+      if not pair.has(column, row) { continue }
+      height = level - pair.difference(column, row)
+      if height <= to_beat { return none }
+      lowest = min(height, lowest else height)
+    }
+  }
+
+  lowest
+}

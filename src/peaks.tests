@@ -1,0 +1,15 @@
+import ../simulator { Scene }
+import ./fixtures { examine_scene }
+import ./frames { Lighting }
+
+test "the highest peak is in the pupil, and it's the only one" {
+  scene = Scene { gaze: each(Point(0.0, 0.0), Point(0.5, 1.0)), pupil_radius: each(8.0, 22.0) }
+  lighting = each(Lighting.all)
+  peak = examine_scene(scene, lighting, pair => highest(pair)) else panic("no peak")
+  expect peak.distance_to(scene.pupil()) < scene.pupil_radius
+  expect examine_scene(scene, :alternating, pair => highest(pair, [scene.pupil()])) is none
+}
+
+test "a shut eye has no peak" {
+  expect examine_scene(Scene { lid: 1.0 }, each(Lighting.all), pair => highest(pair)) is none
+}
