@@ -16,3 +16,11 @@ pub fn Point.distance_to(self, other: Point) -> F64 { @minus(other).length() }
 pub fn Point.toward(self, other: Point, share: F64) -> Point {
   @plus(other.minus(self).times(share))
 }
+
+pub fn mean(points: [Point]) -> Point {
+  require not points.is_empty()
+
+  var sum = origin
+  for point in points { sum = sum.plus(point) }
+  sum.times(1.0 / F64(points.size))
+}

@@ -1,7 +1,7 @@
 import ./point { Point }
 
 // Why there's no position.
-pub type Gap = blink | lost
+pub type Gap = blink | lost | glare
 
 // An eye's offset is from its reflection to its pupil, in the sensor's pixels. It changes as the
 // eye turns, but hardly as the head shifts.

@@ -1,7 +1,7 @@
 // Looks for a lost eye. A survey is slow, so each one gives several leads to try in close-up.
 
 import ../camera { Sensor }
-import ./frames { Frames, Pair }
+import ./frames { Frames, Lighting, Pair }
 import ./peaks
 import ./point { Point, origin }
 import ./windows
@@ -19,7 +19,10 @@ pub fn Search.new() -> Search { Search {} }
 // nothing.
 pub fn Search.next_lead(edit self, edit frames: Frames, sensor: Sensor) -> Point? {
   if @leads.tried == @leads.count {
-    @leads = frames.capture(windows.survey(sensor, @surveys_done), :alternating, leads_in)
+    // Glare can hide the pupil from either lamp, so each pass over the sensor has another lighting.
+    pass = @surveys_done / windows.survey_count(sensor)
+    lighting = Lighting.all[pass % Lighting.all.size]
+    @leads = frames.capture(windows.survey(sensor, @surveys_done), lighting, leads_in)
     @surveys_done += 1
     if @leads.count == 0 { return none }
   }

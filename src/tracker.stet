@@ -3,11 +3,12 @@
 import ../camera { Sensor }
 import ./cornea { Cornea }
 import ./frames { Frames, Pair }
+import ./lamps { Lamps }
 import ./peaks
 import ./point { Point }
 import ./pupil
 import ./reflection { Reflection }
-import ./sample { Sample }
+import ./sample { Gap, Sample, Sight }
 import ./search { Search }
 import ./windows
 
@@ -21,6 +22,7 @@ const longest_blink = 400ms
 pub unique type Tracker {
   pub readonly sensor: Sensor,
   frames: Frames = Frames(),
+  lamps: Lamps = Lamps(),
   cornea: Cornea = Cornea(),
   search: Search = Search(),
   aim: Point,
@@ -34,23 +36,35 @@ pub fn Tracker.new(sensor: Sensor) -> Tracker {
 pub fn Tracker.sample(edit self) -> Sample {
   if @seen_at is none and @search.next_lead(edit @frames, @sensor) is some(lead) { @aim = lead }
 
-  view = @look()
-  time = view.time
-  if view.pupil is some(center)
-      and @cornea.locate(view.on_axis.place(), view.off_axis.place()) is some(anchor) {
-    if center.distance_to(@aim) > slack { @aim = center }
-    @seen_at = time
-    @search = Search()
-    return Sample { time, sight: :offset(center.minus(anchor)) }
-  }
+  var view = @look()
 
-  if @seen_at is some(seen_at) and time - seen_at > longest_blink { @seen_at = none }
-  Sample { time, sight: :gap(if @seen_at is none { :lost } else { :blink }) }
+  // Looking again at once, under the other lamp, keeps a switch from leaving a gap.
+  if view.has_glare() { view = @look() }
+  Sample { time: view.time, sight: @follow(view) }
 }
 
 fn Tracker.look(edit self) -> View {
   aim = @aim
-  @frames.capture(windows.close_up(@sensor, aim), :alternating, pair => View(pair, aim))
+  view = @frames.capture(windows.close_up(@sensor, aim), @lamps.lighting, pair => View(pair, aim))
+  @lamps.update(view.on_axis is :glare, view.off_axis is :glare, view.time)
+  view
+}
+
+fn Tracker.follow(edit self, view: View) -> Sight {
+  if @seen_at is some(seen_at) and view.time - seen_at > longest_blink { @seen_at = none }
+  if view.has_glare() { return :gap(:glare) }
+
+  unseen: Gap = if @seen_at is none { :lost } else { :blink }
+  center = view.pupil else return :gap(unseen)
+  if view.on_axis is :absent and view.off_axis is :absent { return :gap(unseen) }
+
+  if center.distance_to(@aim) > slack { @aim = center }
+  @seen_at = view.time
+  @search = Search()
+
+  // The cornea can't be placed if glare has never let both lamps be seen together.
+  anchor = @cornea.locate(view.on_axis.place(), view.off_axis.place()) else return :gap(:glare)
+  :offset(center.minus(anchor))
 }
 
 // What one pair of frames shows, in the sensor's pixels.
@@ -64,6 +78,8 @@ fn View.new(pair: Pair, expected: Point) -> View {
     off_axis: reflection.locate(pair, :off_axis),
   }
 }
+
+fn View.has_glare(self) -> Bool { @on_axis is :glare or @off_axis is :glare }
 
 // The pupil is nearly always where it's expected, and only otherwise is the whole window scanned.
 fn find_pupil(pair: Pair, expected: Point) -> Point? {

@@ -1,5 +1,5 @@
-import ../camera { Camera }
-import ../simulator { Scene, Simulator, Sitter }
+import ../camera { Camera, Lamp }
+import ../simulator { Glare, Scene, Simulator, Sitter }
 import ./fixtures { Percent, Pose }
 
 with Camera, Sitter = Simulator()
@@ -94,4 +94,46 @@ test "the smallest sensor works, and so does one that takes several surveys" {
     var tracker = Tracker(sensor)
     expect tracker.finds_eye(6)
   }
+}
+
+fn glaring(lamp: Lamp, glare: Glare = Glare {}) -> Scene {
+  match lamp {
+    :on_axis => Scene { on_axis_glare: glare }
+    :off_axis => Scene { off_axis_glare: glare }
+  }
+}
+
+fn times_lit(lamp: Lamp) -> Int { Camera.capture.calls.count(call => call.args.lamp == lamp) }
+
+test "a lamp that glares is rested without a gap, and comes back when the glare has gone" {
+  lamp = each(Lamp.all)
+  var tracker = Tracker(Camera.sensor())
+  expect tracker.sees_eye()
+
+  Sitter.set_scene(glaring(lamp))
+  lit_before = times_lit(lamp)
+  for _ in 0..100 { expect tracker.sees_eye() }
+  expect times_lit(lamp) == lit_before + 2  // Once to meet the glare, and once more after 250 ms.
+
+  Sitter.set_scene(Scene {})
+  for _ in 0..30 { expect tracker.sees_eye() }
+  expect tracker.lamps.lighting is :alternating
+}
+
+test "glare may jump from one lamp to the other, and from both it's a gap" {
+  var tracker = Tracker(Camera.sensor())
+  for scene in [Scene {}, glaring(:on_axis), glaring(:off_axis), glaring(:on_axis)] {
+    Sitter.set_scene(scene)
+    expect tracker.sees_eye()
+  }
+
+  Sitter.set_scene(Scene { on_axis_glare: Glare {}, off_axis_glare: Glare {} })
+  for _ in 0..3 { expect tracker.sample().sight == :gap(:glare) }
+}
+
+test "an eye is found behind glare that's wider than the window" {
+  Sitter.set_scene(glaring(each(Lamp.all), Glare { radius: 90.0 }))
+  var tracker = Tracker(Camera.sensor())
+  for _ in 0..12 { _ = tracker.sample() }
+  expect tracker.sample().sight is :offset(_)
 }
