@@ -1,0 +1,25 @@
+import arrays
+
+// An eye as a mirrored and slightly tilted camera sees it.
+fn offset_for(place: Point) -> Point {
+  Point(15.0 - 30.0 * place.x + 2.0 * place.y, -19.0 + 17.0 * place.y + 3.0 * place.x)
+}
+
+test "places between the dots are mapped too" {
+  calibration = Calibration.fit(arrays.map(dots, offset_for)) else panic("no fit")
+  place = Point(each(0.0, 0.3, 1.0), each(0.0, 0.7, 1.0))
+  expect calibration.place_for(offset_for(place)).distance_to(place) < 1e-6
+}
+
+test "a look that misses any one dot by a fifth of the screen is refused" {
+  var offsets = arrays.map(dots, offset_for)
+  dot = each(0..dot_count)
+  miss = each(Point(0.2, 0.0), Point(-0.2, 0.0), Point(0.0, 0.2), Point(0.0, -0.2))
+  offsets[dot] = offset_for(dots[dot].plus(miss))
+  expect Calibration.fit(offsets) is none
+}
+
+test "an eye that doesn't move, or only moves along a line, is refused" {
+  expect Calibration.fit([Point(2.0, 3.0); dot_count]) is none
+  expect Calibration.fit(arrays.map(dots, dot => Point(30.0 * dot.x, 4.0))) is none
+}

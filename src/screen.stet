@@ -1,0 +1,19 @@
+import ./point { Point }
+
+pub type ScreenSide = Int where it >= 1
+
+pub data Screen { width: ScreenSide, height: ScreenSide }
+
+// A pixel of the screen, counted from its top left.
+pub data Position { x: Int, y: Int }
+
+// The pixel at a place that runs from (0, 0) to (1, 1). A gaze beyond the screen stops at its edge.
+pub fn Screen.position_at(self, place: Point) -> Position {
+  claim 0 <= result.x < @width and 0 <= result.y < @height
+
+  Position { x: pixel_at(place.x, @width), y: pixel_at(place.y, @height) }
+}
+
+fn pixel_at(share: F64, side: ScreenSide) -> Int {
+  (share * F64(side)).round().to_int_clamped(0, side - 1)
+}
