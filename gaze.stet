@@ -1,3 +1,130 @@
 // A driver for an infrared eye tracker, which turns a camera's frames into a pointer on the screen.
 
 pub module
+
+import ./camera { Camera, Sensor, Window }
+import ./src/blink_filter { BlinkFilter, ends_seen }
+import ./src/calibration { Calibration, dot_count, dots }
+import ./src/fixation { Fixation }
+import ./src/frames
+import ./src/point { Point, origin }
+import ./src/sample as samples { Sample }
+import ./src/screen as screens
+import ./src/tracker { Tracker }
+
+pub type CameraFault = frames.CameraFault
+pub type Gap = samples.Gap
+pub type Position = screens.Position
+pub type Screen = screens.Screen
+pub type ScreenSide = screens.ScreenSide
+
+// The eye is ignored for this long after a dot appears.
+const reaction_time = 500ms
+
+// `uncalibrated` means that the eye is in sight, and ready for a calibration.
+pub type Reading = position(Position) | gap(Gap) | uncalibrated
+
+pub type CalibrationFailure = no_steady_look(Position) | looks_disagree
+
+pub CalibrationFailure is Shown {
+  fn text(self) -> Text {
+    match self {
+      :no_steady_look(dot) => "the eye didn't come to rest on the dot at ({dot.x}, {dot.y})"
+      :looks_disagree => "the eye wasn't on all nine dots"
+    }
+  }
+}
+
+pub unique type Driver {
+  pub readonly screen: Screen,
+  tracker: Tracker,
+  filter: BlinkFilter = BlinkFilter(),
+  calibration: Calibration? = none,
+  pub readonly pointer: Position? = none,  // The latest position that `poll` returned.
+}
+  claim if @pointer is some(pointer) {
+    @calibration is not none and 0 <= pointer.x < @screen.width and 0 <= pointer.y < @screen.height
+  }
+
+// Call this and the methods below inside `with Camera = …`, always with the same camera.
+pub fn Driver.new(screen: Screen) -> Driver uses camera.Camera {
+  claim any Camera.sensor() returned sensor { sensor == result.tracker.sensor }
+
+  Driver { screen, tracker: Tracker(Camera.sensor()) }
+}
+
+// Takes one sample of the eye. Call it continually, since a position comes from the last twelve.
+pub fn Driver.poll(edit self) -> Reading fails CameraFault uses camera.Camera {
+  claim before Camera.capture(window, _, _) { lies_within(window, old @tracker.sensor) }
+
+  // A sample without the eye is reported as a gap at once, and only a position moves the pointer.
+  claim every Tracker.sample(_) returned sample {
+    if sample.sight is :gap(gap) { succeeds and result == :gap(gap) }
+  }
+
+  claim @pointer == if succeeds and result is :position(position) { position } else { old @pointer }
+
+  // Nor can a lid that's still opening move it.
+  claim if @pointer != old @pointer { ends_seen(@filter.was_seen, 12) }
+
+  match @next_sample().sight {
+    :gap(gap) => :gap(gap)
+    :offset(offset) => {
+      fitted = @calibration else return :uncalibrated
+      position = screens.position_at(@screen, fitted.place_for(offset))
+      @pointer = position
+      :position(position)
+    }
+  }
+}
+
+// Has `show` draw each of nine dots in turn, and waits up to `patience` for the eye to rest on it.
+// If it fails, any earlier calibration stays in use.
+pub fn Driver.calibrate<E>(edit self, show: fn(Position) fails E, patience: Duration = 10s)
+    fails CalibrationFailure | CameraFault | E uses camera.Camera {
+  claim before Camera.capture(window, _, _) { lies_within(window, old @tracker.sensor) }
+  claim @pointer == old @pointer
+  claim if succeeds { @calibration is not none } else { identical(@calibration, old @calibration) }
+
+  var offsets = [origin; dot_count]
+  for i, place in dots {
+    dot = screens.position_at(@screen, place)
+    show(dot)
+    offsets[i] = @wait_for_fixation(offsets[..i].last(), patience)
+      else fail CalibrationFailure.no_steady_look(dot)
+  }
+
+  fitted = Calibration.fit(offsets) else fail CalibrationFailure.looks_disagree
+  @calibration = fitted
+}
+
+fn Driver.wait_for_fixation(edit self, previous: Point?, patience: Duration) -> Point? {
+  var look = Fixation(previous)
+  start = @next_sample().time
+  loop {
+    sample = @next_sample()
+    waited = sample.time - start
+    if waited > patience { return none }
+    if waited >= reaction_time
+        and sample.sight is :offset(offset)
+        and look.add(offset) is some(mean) {
+      return mean
+    }
+  }
+}
+
+fn Driver.next_sample(edit self) -> Sample {
+  sample = @tracker.sample() catch fault {
+    // The eye may have blinked while the camera was down.
+    _ = @filter.pass(:gap(:lost))
+    fail fault
+  }
+
+  Sample { ..sample, sight: @filter.pass(sample.sight) }
+}
+
+// Whether each of a window's samples is a pixel of the sensor.
+spec fn lies_within(window: Window, sensor: Sensor) -> Bool {
+  (every column in 0..window.columns { 0 <= window.left + column * window.step < sensor.width })
+    and (every row in 0..window.rows { 0 <= window.top + row * window.step < sensor.height })
+}

@@ -19,31 +19,47 @@ pub const dots: [Point; dot_count] = [
 ]
 
 // If the fit misses a dot by this share of the screen, the eye wasn't on them all.
-const max_miss = 0.025
+const max_miss = 0.02
 
-pub type Calibration { across: [F64; 6], down: [F64; 6] }
+// The pupil moves on a sphere, so equal steps across the screen give smaller and smaller offsets. A
+// quadratic can't follow that, so the fit tries undoing spheres of each radius, in the sensor's
+// pixels.
+const sphere_radii = [F64.infinity(), 90.0, 64.0, 52.0, 45.0, 40.0, 37.0, 34.0, 32.0, 30.0, 28.0]
+
+pub type Calibration { sphere_radius: F64, across: [F64; 6], down: [F64; 6] }
 
 // Takes the eye's offset at each dot. Returns none if no smooth map leads from them to the dots.
 pub fn Calibration.fit(offsets: [Point; dot_count]) -> Calibration? {
-  var across = LeastSquares<6>(), down = LeastSquares<6>()
-  for i, offset in offsets {
-    across.observe(terms(offset), dots[i].x)
-    down.observe(terms(offset), dots[i].y)
-  }
-
-  calibration = Calibration { across: try across.solve(), down: try down.solve() }
-  for i, offset in offsets {
-    if calibration.place_for(offset).distance_to(dots[i]) > max_miss { return none }
-  }
-
-  calibration
+  fits = sphere_radii.filter_map(radius => fit_on_sphere(offsets, radius))
+  best = try fits.min_by(fit => fit.worst_miss(offsets))
+  if best.worst_miss(offsets) <= max_miss { best } else { none }
 }
 
 pub fn Calibration.place_for(self, offset: Point) -> Point {
-  Point(weighted_sum(@across, terms(offset)), weighted_sum(@down, terms(offset)))
+  terms = terms_of(offset, @sphere_radius)
+  Point(weighted_sum(@across, terms), weighted_sum(@down, terms))
 }
 
-fn terms(offset: Point) -> [F64; 6] {
-  (x, y) = (offset.x, offset.y)
+fn fit_on_sphere(offsets: [Point; dot_count], sphere_radius: F64) -> Calibration? {
+  var across = LeastSquares<6>(), down = LeastSquares<6>()
+  for i, offset in offsets {
+    terms = terms_of(offset, sphere_radius)
+    across.observe(terms, dots[i].x)
+    down.observe(terms, dots[i].y)
+  }
+
+  Calibration { sphere_radius, across: try across.solve(), down: try down.solve() }
+}
+
+fn Calibration.worst_miss(self, offsets: [Point; dot_count]) -> F64 {
+  var worst = 0.0
+  for i, offset in offsets { worst = max(worst, @place_for(offset).distance_to(dots[i])) }
+  worst
+}
+
+fn terms_of(offset: Point, sphere_radius: F64) -> [F64; 6] {
+  // This turns the sine of the eye's angle into its tangent, by a series that never divides by 0.
+  sine_squared = (offset.length() / sphere_radius).powi(2)
+  Point { x, y } = offset.times(1.0 + sine_squared / 2.0 + 3.0 / 8.0 * sine_squared.powi(2))
   [1.0, x, y, x * y, x * x, y * y]
 }

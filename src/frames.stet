@@ -8,7 +8,7 @@ import ./point { Point }
 const max_attempts = 4
 
 // Only a lamp's mirror image, in the cornea or in eyeglasses, is brighter than this.
-const shine_level = 225
+pub const shine_level = 225
 
 pub type CameraFault = no_frame | window_stuck
 
@@ -89,16 +89,22 @@ pub fn Pair.difference(self, x: Int, y: Int) -> Int {
   Int(@first.pixels[y][x]) - Int(@second.pixels[y][x])
 }
 
-// How far a sample exceeds anything that isn't a mirror image, in the frame that's kept for a lamp.
-pub fn Pair.shine(self, lamp: Lamp, x: Int, y: Int) -> Int {
-  max(Int(@frame_for(lamp).pixels[y][x]) - shine_level, 0)
+// A sample of one lamp's frame, which is unlit if the lighting leaves that lamp out.
+pub fn Pair.brightness(self, lamp: Lamp, x: Int, y: Int) -> Int { @frame_for(lamp).pixels[y][x] }
+
+// Whether either frame shines at a sample, or within a margin of it.
+pub fn Pair.is_near_shine(self, x: Int, y: Int, margin: Int) -> Bool {
+  for row in y - margin..=y + margin {
+    for column in x - margin..=x + margin {
+      if not @has(column, row) { continue }
+      if max(@first.pixels[row][column], @second.pixels[row][column]) > shine_level { return true }
+    }
+  }
+
+  false
 }
 
-pub fn Pair.is_shiny(self, x: Int, y: Int) -> Bool {
-  max(@first.pixels[y][x], @second.pixels[y][x]) > shine_level
-}
-
-// How many of a row's samples have any shine.
+// How many of a row's samples are above the shine level.
 pub fn Pair.shiny_count(self, lamp: Lamp, y: Int) -> Int {
   @frame_for(lamp).pixels[y][..@window.columns].count(sample => sample > shine_level)
 }

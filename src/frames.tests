@@ -20,11 +20,15 @@ test "the pupil stands above the iris under every lighting" {
 
 test "only the reflections shine" {
   var frames = Frames()
-  shines = frames.capture(around_eye, :alternating, pair => {
-    [pair.shine(:on_axis, 48, 48), pair.shine(:off_axis, 57, 48), pair.shine(:on_axis, 48, 38)]
+  levels = frames.capture(around_eye, :alternating, pair => {
+    [
+      pair.brightness(:on_axis, 48, 48),
+      pair.brightness(:off_axis, 57, 48),
+      pair.brightness(:on_axis, 48, 38),
+    ]
   })
 
-  expect shines == [30, 30, 0]
+  expect levels == [255, 255, 165]
   expect frames.capture(around_eye, :alternating, pair => pair.shiny_count(:on_axis, 48)) == 5
 }
 

@@ -8,8 +8,8 @@ import ./windows
 // From a pupil's center, this many of the sensor's pixels reach the iris.
 const iris_reach = max_radius + 4
 
-// A peak has to stay high for this far along a diagonal each way, which a reflection doesn't.
-const plateau_reach = 3
+// A peak has to stay high for this far along each diagonal, which a reflection doesn't.
+const plateau_reach = 2
 
 // The most prominent peak that isn't near any of `known`. Both are in the sensor's pixels.
 pub fn highest(pair: Pair, known: [Point] = []) -> Point? {
@@ -19,6 +19,9 @@ pub fn highest(pair: Pair, known: [Point] = []) -> Point? {
   for y in 0..pair.window.rows by stride {
     for x in 0..pair.window.columns by stride {
       height = prominence(pair, x, y, reach, to_beat) else continue
+
+      // From beside a reflection, most of the pupil's edge would be hidden behind it.
+      if pair.is_near_shine(x, y, reach.plateau) { continue }
       place = windows.on_sensor(pair.window, Point.of_pixel(x, y))
       if known.any(other => other.distance_to(place) < F64(iris_reach)) { continue }
       best = place
@@ -47,9 +50,11 @@ fn prominence(pair: Pair, x: Int, y: Int, reach: Reach, to_beat: Int) -> Int? {
     return none
   }
 
-  if pair.is_shiny(x, y) { return none }
+  var level = pair.difference(x, y)
+  for row in [y - plateau, y + plateau] {
+    for column in [x - plateau, x + plateau] { level = min(level, pair.difference(column, row)) }
+  }
 
-  level = min(pair.difference(x - plateau, y - plateau), pair.difference(x + plateau, y + plateau))
   var lowest: Int? = none
   for (across, down) in [
     (straight, 0),

@@ -1,5 +1,5 @@
 import ../simulator { Scene }
-import ./fixtures { examine_scene }
+import ./fixtures { Pose, examine_scene }
 import ./frames { Lighting }
 
 test "the highest peak is in the pupil, and it's the only one" {
@@ -12,4 +12,12 @@ test "the highest peak is in the pupil, and it's the only one" {
 
 test "a shut eye has no peak" {
   expect examine_scene(Scene { lid: 1.0 }, each(Lighting.all), pair => highest(pair)) is none
+}
+
+test "a peak is a good seed, even with a reflection by the pupil's edge" (
+  pose: Pose,
+  lighting: Lighting,
+) {
+  found = examine_scene(pose.scene(), lighting, pair => pupil.locate(pair, try highest(pair)))
+  expect found is not none
 }

@@ -116,13 +116,7 @@ fn mix(start: F64, end: F64, share: F64) -> F64 { start + (end - start) * share 
 
 fn is_near_shine(pair: Pair, place: Point) -> Bool {
   (x, y) = pair.nearest_sample(place) else return false
-  for row in y - shine_margin..=y + shine_margin {
-    for column in x - shine_margin..=x + shine_margin {
-      if pair.has(column, row) and pair.is_shiny(column, row) { return true }
-    }
-  }
-
-  false
+  pair.is_near_shine(x, y, shine_margin)
 }
 
 // Fits an ellipse to the edges, leaving out up to `strays` of them so that the rest agree with it.

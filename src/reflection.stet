@@ -1,8 +1,8 @@
 // Finds a lamp's reflection in the cornea, and tells it from glare.
 
 import ../camera { Lamp, window_side }
-import ./frames { Pair }
-import ./point { Point }
+import ./frames { Pair, shine_level }
+import ./point { Point, origin }
 import ./windows
 
 // The cornea is so curved that a lamp's image in it is at most this many pixels across.
@@ -20,48 +20,69 @@ pub fn Reflection.place(self) -> Point? {
 pub fn locate(pair: Pair, lamp: Lamp) -> Reflection {
   if not pair.lighting.lights(lamp) { return :absent }
 
-  var blob = Blob {}
+  var bounds = Bounds {}
   for y in 0..pair.window.rows {
     // Nearly every row has none, and counting is much faster than the loop below.
     if pair.shiny_count(lamp, y) == 0 { continue }
     for x in 0..pair.window.columns {
-      shine = pair.shine(lamp, x, y)
-      if shine > 0 and not is_hot_pixel(pair, lamp, x, y) { blob.add(x, y, shine) }
+      if shines(pair, lamp, x, y) and not is_hot_pixel(pair, lamp, x, y) { bounds.include(x, y) }
     }
 
-    if blob.span() > max_span { return :glare }
+    if bounds.span() > max_span { return :glare }
   }
 
-  if blob.weight == 0 { :absent } else { :spot(windows.on_sensor(pair.window, blob.center())) }
+  if bounds.span() <= 0 { return :absent }
+  :spot(windows.on_sensor(pair.window, center_of(pair, lamp, bounds)))
+}
+
+fn shines(pair: Pair, lamp: Lamp, x: Int, y: Int) -> Bool {
+  pair.has(x, y) and pair.brightness(lamp, x, y) > shine_level
 }
 
 // A faulty pixel shines alone, while the lens spreads any real light over several.
 fn is_hot_pixel(pair: Pair, lamp: Lamp, x: Int, y: Int) -> Bool {
   neighbors = [(x - 1, y), (x + 1, y), (x, y - 1), (x, y + 1)]
-  not neighbors.any(((column, row)) => pair.has(column, row) and pair.shine(lamp, column, row) > 0)
+  not neighbors.any(((column, row)) => shines(pair, lamp, column, row))
 }
 
-// The weighted sums and the bounds of the samples so far.
-type Blob {
-  weight: Int = 0,
-  weighted_x: Int = 0,
-  weighted_y: Int = 0,
-  left: Int = window_side,
-  right: Int = 0,
-  top: Int = window_side,
-  bottom: Int = 0,
+// A spot's middle is saturated, so it's the dimmer samples of its rim that place it within a pixel.
+fn center_of(pair: Pair, lamp: Lamp, spot: Bounds) -> Point {
+  var background = 0
+  spot.visit(pair, margin: 2, (x, y) => {
+    if spot.distance_to(x, y) == 2 and not shines(pair, lamp, x, y) {
+      background = max(background, pair.brightness(lamp, x, y))
+    }
+  })
+
+  var sum = origin, total = 0.0
+  spot.visit(pair, margin: 1, (x, y) => {
+    weight = F64(max(pair.brightness(lamp, x, y) - background, 0))
+    sum = sum.plus(Point.of_pixel(x, y).times(weight))
+    total += weight
+  })
+
+  sum.times(1.0 / total)
 }
 
-fn Blob.add(edit self, x: Int, y: Int, weight: Int) {
-  @weight += weight
-  @weighted_x += weight * x
-  @weighted_y += weight * y
+// The smallest rectangle around some samples. It includes its edges, and starts out empty.
+type Bounds { left: Int = window_side, right: Int = 0, top: Int = window_side, bottom: Int = 0 }
+
+fn Bounds.include(edit self, x: Int, y: Int) {
   (@left, @right) = (min(@left, x), max(@right, x))
   (@top, @bottom) = (min(@top, y), max(@bottom, y))
 }
 
-fn Blob.span(self) -> Int { max(@right - @left, @bottom - @top) + 1 }
+fn Bounds.span(self) -> Int { max(@right - @left, @bottom - @top) + 1 }
 
-fn Blob.center(self) -> Point {
-  Point.of_pixel(@weighted_x, @weighted_y).times(1.0 / F64(@weight))
+fn Bounds.distance_to(self, x: Int, y: Int) -> Int {
+  max(max(@left - x, x - @right), max(@top - y, y - @bottom))
+}
+
+// Visits each of the pair's samples that's inside the rectangle, or within a margin of it.
+fn Bounds.visit(self, pair: Pair, margin: Int, on_sample: fn(Int, Int)) {
+  for y in @top - margin..=@bottom + margin {
+    for x in @left - margin..=@right + margin {
+      if pair.has(x, y) { on_sample(x, y) }
+    }
+  }
 }

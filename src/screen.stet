@@ -8,10 +8,10 @@ pub data Screen { width: ScreenSide, height: ScreenSide }
 pub data Position { x: Int, y: Int }
 
 // The pixel at a place that runs from (0, 0) to (1, 1). A gaze beyond the screen stops at its edge.
-pub fn Screen.position_at(self, place: Point) -> Position {
-  claim 0 <= result.x < @width and 0 <= result.y < @height
+pub fn position_at(screen: Screen, place: Point) -> Position {
+  claim 0 <= result.x < screen.width and 0 <= result.y < screen.height
 
-  Position { x: pixel_at(place.x, @width), y: pixel_at(place.y, @height) }
+  Position { x: pixel_at(place.x, screen.width), y: pixel_at(place.y, screen.height) }
 }
 
 fn pixel_at(share: F64, side: ScreenSide) -> Int {

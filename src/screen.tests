@@ -1,5 +1,5 @@
 test "a place becomes a pixel, and stops at the edges" {
   screen = Screen { width: 1920, height: 1080 }
-  expect screen.position_at(Point(0.1, 0.5)) == Position { x: 192, y: 540 }
-  expect screen.position_at(Point(-3.0, 1.0)) == Position { x: 0, y: 1079 }
+  expect position_at(screen, Point(0.1, 0.5)) == Position { x: 192, y: 540 }
+  expect position_at(screen, Point(-3.0, 1.0)) == Position { x: 0, y: 1079 }
 }

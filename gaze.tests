@@ -1,0 +1,113 @@
+import arrays
+import ./simulator { Glare, Scene, Simulator, Sitter }
+
+const screen = Screen { width: 1920, height: 1080 }
+const middle = Position { x: 960, y: 540 }
+
+// About three quarters of a degree.
+const tolerance = 30.0
+
+with Camera, Sitter = Simulator()
+
+fn look_at(target: Position) {
+  gaze = Point(F64(target.x) / 1920.0, F64(target.y) / 1080.0)
+  Sitter.set_scene(Scene { ..Sitter.scene(), gaze })
+}
+
+fn distance(reading: Reading, target: Position) -> F64 {
+  :position(at) = reading else panic("{reading} isn't a position")
+  Point.of_pixel(at.x - target.x, at.y - target.y).length()
+}
+
+// The reading once the filter holds only new samples.
+fn Driver.settle(edit self) -> Reading {
+  for _ in 0..11 { _ = @poll() }
+  @poll()
+}
+
+// A driver that's calibrated from the simulator's true offsets, which is far quicker than by dots.
+fn calibrated_driver() -> Driver {
+  var driver = Driver(screen)
+  offsets = arrays.map(dots, gaze => Scene { gaze, head: origin }.pupil())
+  driver.calibration = Calibration.fit(offsets)
+  expect driver.settle() is :position(_)
+  driver
+}
+
+test "after nine dots, the pointer goes where the eye looks" {
+  set_time_limit(120s)
+  var driver = Driver(screen)
+  expect driver.settle() is :uncalibrated and driver.pointer is none
+
+  // The sitter blinks at each dot, and the on-axis lamp glares for the top row.
+  driver.calibrate(dot => {
+    Sitter.set_scene(Scene { on_axis_glare: if dot.y < 200 { Glare {} } else { none } })
+    look_at(dot)
+    Sitter.blink(650ms)
+  })
+
+  for x in [30, 500, 1300, 1890] {
+    for y in [30, 400, 1050] {
+      look_at(Position { x, y })
+      expect distance(driver.settle(), Position { x, y }) <= tolerance
+    }
+  }
+}
+
+test "a calibration that the eye doesn't follow fails, and keeps the one before" {
+  set_time_limit(120s)
+  var driver = calibrated_driver()
+  expect driver.calibrate(_ => {}, patience: 1s) fails CalibrationFailure.no_steady_look(Position {
+    x: 192,
+    y: 108,
+  })
+
+  expect distance(driver.poll(), middle) <= tolerance
+}
+
+test "a blink is one gap, and neither its start nor its end disturbs the pointer" {
+  set_time_limit(120s)
+  look_at(each(middle, Position { x: 100, y: 100 }, Position { x: 1000, y: 1000 }))
+  length = each(100ms, 400ms)
+  var driver = calibrated_driver()
+  before = driver.pointer else panic("no pointer")
+
+  Sitter.blink(length)
+  var in_gap = List<Bool>()
+  for _ in 0..length / 4ms + 12 {
+    pointer = driver.pointer
+    reading = driver.poll()
+    in_gap.push(reading == :gap(:blink))
+    expect if reading is :gap(:blink) {
+      driver.pointer == pointer
+    } else {
+      distance(reading, before) <= 8.0
+    }
+  }
+
+  in_gap.dedup()
+  expect in_gap == [false, true, false]
+}
+
+test "the pointer stays put as the head shifts and the lamps switch" {
+  var driver = calibrated_driver()
+  for scene in [Scene {}, Scene { on_axis_glare: Glare {} }, Scene { off_axis_glare: Glare {} }] {
+    Sitter.set_scene(Scene { ..scene, head: Sitter.scene().head, head_speed: Point(70.0, -40.0) })
+    for _ in 0..40 { expect distance(driver.poll(), middle) <= tolerance }
+  }
+}
+
+test "a gaze beyond the screen stops at its edge" {
+  var driver = calibrated_driver()
+  look_at(Position { x: 2100, y: -100 })
+  expect driver.settle() == :position(Position { x: 1919, y: 0 })
+}
+
+test "a camera's fault leaves the pointer, and the driver carries on afterward" {
+  var driver = calibrated_driver()
+  pointer = driver.pointer
+  Camera.capture.answer_next(each(:failed, :timed_out))
+  expect driver.poll() fails :no_frame
+  expect driver.poll() == :gap(:lost) and driver.pointer == pointer
+  expect distance(driver.settle(), middle) <= tolerance
+}
