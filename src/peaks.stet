@@ -1,7 +1,7 @@
 // Finds places that may be a pupil: where the difference stands above everything around it.
 
 import ./frames { Pair }
-import ./point { Point }
+import ./point { Point, origin }
 import ./pupil { max_radius, min_contrast }
 import ./windows
 
@@ -11,8 +11,35 @@ const iris_reach = max_radius + 4
 // A peak has to stay high for this far along each diagonal, which a reflection doesn't.
 const plateau_reach = 2
 
+const max_leads = 8
+
+// A pair's most prominent peaks, in order. `places[tried..count]` are still to be tried.
+pub type Leads {
+  places: [Point; max_leads] = [origin; max_leads],
+  count: Size = 0,
+  tried: Size = 0,
+}
+
+pub fn Leads.new() -> Leads { Leads {} }
+
+pub fn Leads.find(pair: Pair) -> Leads {
+  var leads = Leads()
+  while leads.count < max_leads {
+    leads.places[leads.count] = highest(pair, leads.places[..leads.count]) else break
+    leads.count += 1
+  }
+
+  leads
+}
+
+pub fn Leads.next(edit self) -> Point? {
+  if @tried == @count { return none }
+  @tried += 1
+  @places[@tried - 1]
+}
+
 // The most prominent peak that isn't near any of `known`. Both are in the sensor's pixels.
-pub fn highest(pair: Pair, known: [Point] = []) -> Point? {
+fn highest(pair: Pair, known: [Point] = []) -> Point? {
   reach = Reach(pair.window.step)
   stride = max(reach.plateau, 1)
   var best: Point? = none, to_beat = min_contrast

@@ -4,7 +4,7 @@ import ../camera { Sensor }
 import ./cornea { Cornea }
 import ./frames { Frames, Pair }
 import ./lamps { Lamps }
-import ./peaks
+import ./peaks { Leads }
 import ./point { Point }
 import ./pupil
 import ./reflection { Reflection }
@@ -83,5 +83,10 @@ fn View.has_glare(self) -> Bool { @on_axis is :glare or @off_axis is :glare }
 
 // The pupil is nearly always where it's expected, and only otherwise is the whole window scanned.
 fn find_pupil(pair: Pair, expected: Point) -> Point? {
-  pupil.locate(pair, expected) else pupil.locate(pair, try peaks.highest(pair))
+  if pupil.locate(pair, expected) is some(center) { return center }
+
+  var leads = Leads.find(pair)
+  loop {
+    if pupil.locate(pair, try leads.next()) is some(center) { return center }
+  }
 }

@@ -1,6 +1,6 @@
 import ../camera { Camera, Lamp }
 import ../simulator { Glare, Scene, Simulator, Sitter }
-import ./fixtures { Percent, Pose }
+import ./fixtures { Percent, Pose, examine_scene }
 
 with Camera, Sitter = Simulator()
 
@@ -136,4 +136,10 @@ test "an eye is found behind glare that's wider than the window" {
   var tracker = Tracker(Camera.sensor())
   for _ in 0..12 { _ = tracker.sample() }
   expect tracker.sample().sight is :offset(_)
+}
+
+test "a dim pupil is found though the white of the eye stands out more" {
+  scene = Scene { gaze: Point(0.85, 0.6), pupil_radius: 8.0, bright_pupil: 90.0 }
+  found = examine_scene(scene, :on_axis_only, pair => find_pupil(pair, scene.head))
+  expect found is some(center) and center.distance_to(scene.pupil()) < 0.5
 }
