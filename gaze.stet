@@ -45,26 +45,32 @@ pub unique type Driver {
   claim if @pointer is some(pointer) {
     @calibration is not none and 0 <= pointer.x < @screen.width and 0 <= pointer.y < @screen.height
   }
+  claim every method {
+    @tracker.sensor == old @tracker.sensor and @screen == old @screen
+  }
 
 // Call this and the methods below inside `with Camera = …`, always with the same camera.
-pub fn Driver.new(screen: Screen) -> Driver uses camera.Camera {
+pub fn Driver.new(screen: Screen) -> Driver uses Camera {
   claim any Camera.sensor() returned sensor { sensor == result.tracker.sensor }
 
   Driver { screen, tracker: Tracker(Camera.sensor()) }
 }
 
 // Takes one sample of the eye. Call it continually, since a position comes from the last twelve.
-pub fn Driver.poll(edit self) -> Reading fails CameraFault uses camera.Camera {
+pub fn Driver.poll(edit self) -> Reading fails CameraFault uses Camera {
   claim before Camera.capture(window, _, _) { lies_within(window, old @tracker.sensor) }
 
   // A sample without the eye is reported as a gap at once, and only a position moves the pointer.
+  claim Tracker.sample.calls.size == 1
   claim every Tracker.sample(_) returned sample {
     if sample.sight is :gap(gap) { succeeds and result == :gap(gap) }
   }
 
   claim @pointer == if succeeds and result is :position(position) { position } else { old @pointer }
 
-  // Nor can a lid that's still opening move it.
+  // Nor can a lid that's still opening move it. `was_seen` has an entry for each sample so far.
+  claim @filter.was_seen
+    == old @filter.was_seen + [any Tracker.sample(_) returned sample { sample.sight is :offset(_) }]
   claim if @pointer != old @pointer { ends_seen(@filter.was_seen, 12) }
 
   match @next_sample().sight {
@@ -81,7 +87,7 @@ pub fn Driver.poll(edit self) -> Reading fails CameraFault uses camera.Camera {
 // Has `show` draw each of nine dots in turn, and waits up to `patience` for the eye to rest on it.
 // If it fails, any earlier calibration stays in use.
 pub fn Driver.calibrate<E>(edit self, show: fn(Position) fails E, patience: Duration = 10s)
-    fails CalibrationFailure | CameraFault | E uses camera.Camera {
+    fails CalibrationFailure | CameraFault | E uses Camera {
   claim before Camera.capture(window, _, _) { lies_within(window, old @tracker.sensor) }
   claim @pointer == old @pointer
   claim if succeeds { @calibration is not none } else { identical(@calibration, old @calibration) }

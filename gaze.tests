@@ -1,5 +1,5 @@
-import arrays
 import ./simulator { Glare, Scene, Simulator, Sitter }
+import ./src/fixtures { offsets_at_dots }
 
 const screen = Screen { width: 1920, height: 1080 }
 const middle = Position { x: 960, y: 540 }
@@ -28,7 +28,7 @@ fn Driver.settle(edit self) -> Reading {
 // A driver that's calibrated from the simulator's true offsets, which is far quicker than by dots.
 fn calibrated_driver() -> Driver {
   var driver = Driver(screen)
-  offsets = arrays.map(dots, gaze => Scene { gaze, head: origin }.pupil())
+  offsets = offsets_at_dots(gaze => Scene { gaze, head: origin }.pupil())
   driver.calibration = Calibration.fit(offsets)
   expect driver.settle() is :position(_)
   driver

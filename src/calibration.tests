@@ -1,4 +1,4 @@
-import arrays
+import ./fixtures { offsets_at_dots }
 
 // An eye as a mirrored and slightly tilted camera sees it.
 fn offset_for(place: Point) -> Point {
@@ -6,13 +6,13 @@ fn offset_for(place: Point) -> Point {
 }
 
 test "places between the dots are mapped too" {
-  calibration = Calibration.fit(arrays.map(dots, offset_for)) else panic("no fit")
+  calibration = Calibration.fit(offsets_at_dots(offset_for)) else panic("no fit")
   place = Point(each(0.0, 0.3, 1.0), each(0.0, 0.7, 1.0))
   expect calibration.place_for(offset_for(place)).distance_to(place) < 1e-6
 }
 
 test "a look that misses any one dot by a fifth of the screen is refused" {
-  var offsets = arrays.map(dots, offset_for)
+  var offsets = offsets_at_dots(offset_for)
   dot = each(0..dot_count)
   miss = each(Point(0.2, 0.0), Point(-0.2, 0.0), Point(0.0, 0.2), Point(0.0, -0.2))
   offsets[dot] = offset_for(dots[dot].plus(miss))
@@ -21,5 +21,5 @@ test "a look that misses any one dot by a fifth of the screen is refused" {
 
 test "an eye that doesn't move, or only moves along a line, is refused" {
   expect Calibration.fit([Point(2.0, 3.0); dot_count]) is none
-  expect Calibration.fit(arrays.map(dots, dot => Point(30.0 * dot.x, 4.0))) is none
+  expect Calibration.fit(offsets_at_dots(dot => Point(30.0 * dot.x, 4.0))) is none
 }

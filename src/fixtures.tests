@@ -2,6 +2,7 @@
 
 import ../camera { Camera, Window }
 import ../simulator { Scene, Simulator }
+import ./calibration { dot_count, dots }
 import ./frames { Frames, Lighting, Pair }
 import ./point { Point }
 
@@ -11,6 +12,12 @@ pub const around_eye = Window { left: 272, top: 192 }
 pub fn examine_scene<R: Plain>(scene: Scene, lighting: Lighting, examine: pure fn(Pair) -> R) -> R {
   var frames = Frames()
   with Camera = Simulator(scene) { frames.capture(around_eye, lighting, examine) }
+}
+
+pub fn offsets_at_dots(offset_for: fn(Point) -> Point) -> [Point; dot_count] {
+  var offsets = copy dots
+  for edit offset in offsets { offset = offset_for(offset) }
+  offsets
 }
 
 pub type Percent = Int where 0 <= it <= 100

@@ -23,6 +23,8 @@ pub type Leads {
 pub fn Leads.new() -> Leads { Leads {} }
 
 pub fn Leads.find(pair: Pair) -> Leads {
+  claim never allocates
+
   var leads = Leads()
   while leads.count < max_leads {
     leads.places[leads.count] = highest(pair, leads.places[..leads.count]) else break

@@ -51,6 +51,14 @@ fn Tracker.look(edit self) -> View {
 }
 
 fn Tracker.follow(edit self, view: View) -> Sight {
+  // The eye counts as seen only with a whole pupil, a reflection and no glare.
+  claim if result is :offset(_) {
+    view.pupil is not none
+      and (view.on_axis is :spot(_) or view.off_axis is :spot(_))
+      and view.on_axis is not :glare
+      and view.off_axis is not :glare
+  }
+
   if @seen_at is some(seen_at) and view.time - seen_at > longest_blink { @seen_at = none }
   if view.has_glare() { return :gap(:glare) }
 
@@ -71,6 +79,8 @@ fn Tracker.follow(edit self, view: View) -> Sight {
 data View { time: Duration, pupil: Point?, on_axis: Reflection, off_axis: Reflection }
 
 fn View.new(pair: Pair, expected: Point) -> View {
+  claim never allocates
+
   View {
     time: pair.time,
     pupil: find_pupil(pair, expected),
