@@ -6,7 +6,12 @@ import ./peaks { Leads }
 import ./point { Point }
 import ./windows
 
-pub type Search { surveys_done: Size = 0, leads: Leads = Leads() }
+// `lighting` is that of the survey that gave the leads.
+pub type Search {
+  surveys_done: Size = 0,
+  leads: Leads = Leads(),
+  pub readonly lighting: Lighting = :alternating,
+}
 
 pub fn Search.new() -> Search { Search {} }
 
@@ -16,8 +21,8 @@ pub fn Search.next_lead(edit self, edit frames: Frames, sensor: Sensor) -> Point
 
   // Glare can hide the pupil from either lamp, so each pass over the sensor has another lighting.
   pass = @surveys_done / windows.survey_count(sensor)
-  lighting = Lighting.all[pass % Lighting.all.size]
-  @leads = frames.capture(windows.survey(sensor, @surveys_done), lighting, Leads.find)
+  @lighting = Lighting.all[pass % Lighting.all.size]
+  @leads = frames.capture(windows.survey(sensor, @surveys_done), @lighting, Leads.find)
   @surveys_done += 1
   @leads.next()
 }

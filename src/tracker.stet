@@ -3,7 +3,7 @@
 import ../camera { Sensor }
 import ./cornea { Cornea }
 import ./frames { Frames, Pair }
-import ./lamps { Lamps }
+import ./lamps { Lamps, Outcome }
 import ./peaks { Leads }
 import ./point { Point }
 import ./pupil
@@ -34,20 +34,25 @@ pub fn Tracker.new(sensor: Sensor) -> Tracker {
 }
 
 pub fn Tracker.sample(edit self) -> Sample {
-  if @seen_at is none and @search.next_lead(edit @frames, @sensor) is some(lead) { @aim = lead }
+  if @seen_at is none and @search.next_lead(edit @frames, @sensor) is some(lead) {
+    @aim = lead
+    @lamps = Lamps(@search.lighting)
+  }
 
   var view = @look()
 
   // Looking again at once, under the other lamp, keeps a switch from leaving a gap.
-  if view.has_glare() { view = @look() }
+  if @lamps.update(view.outcome()) {
+    view = @look()
+    _ = @lamps.update(view.outcome())
+  }
+
   Sample { time: view.time, sight: @follow(view) }
 }
 
 fn Tracker.look(edit self) -> View {
   aim = @aim
-  view = @frames.capture(windows.close_up(@sensor, aim), @lamps.lighting, pair => View(pair, aim))
-  @lamps.update(view.on_axis is :glare, view.off_axis is :glare, view.time)
-  view
+  @frames.capture(windows.close_up(@sensor, aim), @lamps.lighting, pair => View(pair, aim))
 }
 
 fn Tracker.follow(edit self, view: View) -> Sight {
@@ -90,6 +95,15 @@ fn View.new(pair: Pair, expected: Point) -> View {
 }
 
 fn View.has_glare(self) -> Bool { @on_axis is :glare or @off_axis is :glare }
+
+fn View.outcome(self) -> Outcome {
+  Outcome {
+    on_axis_glared: @on_axis is :glare,
+    off_axis_glared: @off_axis is :glare,
+    saw_pupil: @pupil is not none,
+    time: @time,
+  }
+}
 
 // The pupil is nearly always where it's expected, and only otherwise is the whole window scanned.
 fn find_pupil(pair: Pair, expected: Point) -> Point? {

@@ -143,3 +143,12 @@ test "a dim pupil is found though the white of the eye stands out more" {
   found = examine_scene(scene, :on_axis_only, pair => find_pupil(pair, scene.head))
   expect found is some(center) and center.distance_to(scene.pupil()) < 0.5
 }
+
+test "glare that's too faint to saturate is escaped by a search, and stays escaped" {
+  var tracker = Tracker(Camera.sensor())
+  expect tracker.sees_eye()
+  Sitter.set_scene(glaring(:off_axis, Glare { offset: Point(-10.0, -14.0), radius: -1.0 }))
+  expect tracker.sample().sight == :gap(:blink)
+  expect tracker.finds_eye(110)
+  for _ in 0..70 { expect tracker.sees_eye() }
+}
