@@ -92,6 +92,7 @@ pub fn Driver.calibrate<E>(edit self, show: fn(Position) fails E, patience: Dura
   claim @pointer == old @pointer
   claim if succeeds { @calibration is not none } else { identical(@calibration, old @calibration) }
 
+  @tracker.pin_offsets()
   var offsets = [origin; dot_count]
   for i, place in dots {
     dot = screens.position_at(@screen, place)

@@ -65,6 +65,16 @@ test "a calibration that the eye doesn't follow fails, and keeps the one before"
   expect distance(driver.poll(), middle) <= tolerance
 }
 
+test "once a calibration has begun with one lamp, the other can't shift the offsets" {
+  Sitter.set_scene(Scene { on_axis_glare: Glare {} })
+  var driver = Driver(screen)
+  expect driver.calibrate(look_at, patience: 400ms) fails CalibrationFailure.no_steady_look(_)
+  expect driver.poll() is :uncalibrated
+
+  Sitter.set_scene(Scene { off_axis_glare: Glare {} })
+  expect driver.poll() == :gap(:glare)
+}
+
 test "a blink is one gap, and neither its start nor its end disturbs the pointer" {
   set_time_limit(120s)
   look_at(each(middle, Position { x: 100, y: 100 }, Position { x: 1000, y: 1000 }))

@@ -7,15 +7,19 @@ import ./point { Point }
 // How far each new measurement moves the remembered spacing. It's small, to average out noise.
 const learning_rate = 0.05
 
-// The point is the reflection of `anchor`, the first lamp that was ever seen. `spacing` leads from
-// there to the other lamp's, and is known once both have been seen together.
-pub type Cornea { anchor: Lamp? = none, spacing: Point? = none }
+// The point is the reflection of `anchor`. `spacing` leads from there to the other lamp's, and is
+// known once both have been seen together.
+pub type Cornea { anchor: Lamp? = none, spacing: Point? = none, is_pinned: Bool = false }
 
 pub fn Cornea.new() -> Cornea { Cornea {} }
 
+// Keeps the point from changing, because a calibration will depend on it. Until then, any lamp
+// that's seen alone may take over as the anchor.
+pub fn Cornea.pin(edit self) { @is_pinned = true }
+
 pub fn Cornea.locate(edit self, on_axis: Point?, off_axis: Point?) -> Point? {
   if on_axis is none and off_axis is none { return none }
-  if @anchor is none {
+  if @anchor is none or (@spacing is none and not @is_pinned) {
     @anchor = if on_axis is none { :off_axis } else { :on_axis }
   }
 

@@ -8,9 +8,16 @@ test "either reflection gives the same point, once both have been seen" {
 
 test "a lamp that glared from the start isn't trusted alone until the spacing is known" {
   var cornea = Cornea()
+  cornea.pin()
   expect cornea.locate(none, none) is none
   expect cornea.locate(none, Point(19.0, 6.0)) == Point(19.0, 6.0)
   expect cornea.locate(Point(10.0, 5.0), none) is none
   expect cornea.locate(Point(10.0, 5.0), Point(19.0, 6.0)) == Point(19.0, 6.0)
   expect cornea.locate(Point(10.0, 5.0), none) == Point(19.0, 6.0)
+}
+
+test "until it's pinned, either lamp will do alone" {
+  var cornea = Cornea()
+  expect cornea.locate(none, Point(19.0, 6.0)) == Point(19.0, 6.0)
+  expect cornea.locate(Point(10.0, 5.0), none) == Point(10.0, 5.0)
 }

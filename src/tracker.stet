@@ -33,6 +33,9 @@ pub fn Tracker.new(sensor: Sensor) -> Tracker {
   Tracker { sensor, aim: Point.of_pixel(sensor.width / 2, sensor.height / 2) }
 }
 
+// From now on, every offset is measured from the same point of the cornea.
+pub fn Tracker.pin_offsets(edit self) { @cornea.pin() }
+
 pub fn Tracker.sample(edit self) -> Sample {
   if @seen_at is none and @search.next_lead(edit @frames, @sensor) is some(lead) {
     @aim = lead
