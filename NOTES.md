@@ -11,3 +11,17 @@
 4. The driver holds only two windows of pixels.
 5. There's no pointer until a calibration has succeeded, and it never leaves the screen.
 6. An eye that comes back into view is found again, wherever it is on the sensor.
+
+## Other rules that a user would notice
+- A position is the mean of four samples. The four before a gap and the four after it are dropped, and the gap is reported until twelve in a row have seen the eye.
+- A lid that covers more than a sliver of the pupil is a gap, even if it stays there.
+- For 400 ms, a missing eye is a `blink`, whatever hid it, and the window waits in place. After that it's `lost`, and the driver searches. A new driver starts as `lost`, and so does one whose camera has just failed.
+- A sensor that's more than 768 pixels wide or high is searched in tiles of that size, one for each poll.
+- Glare is anything in the window that nearly saturates, other than one small spot for each lamp and lone hot pixels. The switch leaves no gap, and the rested lamp is tried every 250 ms.
+- Fainter glare that hides the pupil is escaped only once the eye is lost.
+- If a calibration begins with one lamp, and the two have never been seen together, the other lamp alone gives a `glare` gap.
+- A frame from a window that wasn't asked for is read again. The fourth in a row is a fault.
+- The dots start in the middle, and go clockwise from the top left, a tenth of the screen in from its edges.
+- Each dot ignores the eye for 500 ms, and then needs 100 steady samples, away from the dot before, within `patience` (10 s by default). A blink only pauses the count.
+- A calibration that misses any of its dots by more than 2% of the screen is refused. It lasts as long as the driver, and isn't saved.
+- A gaze beyond the screen puts the pointer at its edge.
