@@ -88,7 +88,7 @@ fn cast_ray(pair: Pair, seed: Point, direction: Point, threshold: F64) -> RayEnd
   var previous = difference_at(pair, seed) else return :escaped
   for distance in 1..=2 * max_radius {
     place = seed.plus(direction.times(F64(distance)))
-    level = difference_at(pair, place) else return :escaped
+    level = difference_at(pair, place) else break
     if level < threshold and not is_near_shine(pair, place) {
       if previous < threshold { return :hidden_by_reflection }
       return :edge(F64(distance) - (threshold - level) / (previous - level))
@@ -97,7 +97,8 @@ fn cast_ray(pair: Pair, seed: Point, direction: Point, threshold: F64) -> RayEnd
     previous = level
   }
 
-  :escaped
+  // At the sensor's edge, a ray that has left the pupil may end before it's clear of a reflection.
+  if previous < threshold { :hidden_by_reflection } else { :escaped }
 }
 
 // Interpolates between the four samples around a place, or gives none outside the window.

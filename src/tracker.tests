@@ -59,6 +59,20 @@ test "an eye is found anywhere on the sensor" (pose: Pose, across: Percent, down
   expect tracker.finds_eye(8, tolerance: 1.0)  // The smallest pupils are located less exactly.
 }
 
+test "a small pupil stays in sight when its reflections are at the sensor's edge" {
+  (lamp, head, gaze, pupil_radius) = each(
+    (Lamp.on_axis, Point(313.62, 475.0), Point(0.305, 0.475), 12.41),
+    (Lamp.on_axis, Point(625.12, 475.0), Point(0.425, 0.655), 9.4),
+    (Lamp.off_axis, Point(319.56, 475.0), Point(0.585, 0.655), 8.57),
+    (Lamp.off_axis, Point(4.26, 475.0), Point(0.255, 0.475), 9.42),
+  )
+
+  Sitter.set_scene(Scene { ..glaring(lamp), head, gaze, pupil_radius })
+  var tracker = Tracker(Camera.sensor())
+  for _ in 0..12 { _ = tracker.sample() }
+  for _ in 0..20 { expect tracker.sample().sight is :offset(_) }
+}
+
 test "an eye that moved during a blink is found again" {
   var tracker = Tracker(Camera.sensor())
   expect tracker.sees_eye()
