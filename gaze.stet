@@ -10,7 +10,7 @@ import ./src/frames
 import ./src/point { Point, origin }
 import ./src/sample as samples { Sample }
 import ./src/screen as screens
-import ./src/tracker { Tracker }
+import ./src/tracker { Tracker, last_pair_showed_eye }
 
 pub type CameraFault = frames.CameraFault
 pub type Gap = samples.Gap
@@ -67,6 +67,9 @@ pub fn Driver.poll(edit self) -> Reading fails CameraFault uses Camera {
   }
 
   claim @pointer == if succeeds and result is :position(position) { position } else { old @pointer }
+
+  // Whichever lamps are in use, the eye has to be in frames that this very poll read.
+  claim last_pair_showed_eye() or (@pointer == old @pointer and (fails or result is :gap(_)))
 
   // Nor can a lid that's still opening move it. `was_seen` has an entry for each sample so far.
   claim @filter.was_seen

@@ -80,16 +80,32 @@ test "a blink is one gap, and neither its start nor its end disturbs the pointer
   look_at(each(middle, Position { x: 100, y: 100 }, Position { x: 1000, y: 1000 }))
   length = each(100ms, 400ms)
   var driver = calibrated_driver()
-  before = driver.pointer else panic("no pointer")
+  driver.expect_harmless_blink(length)
+}
+
+test "a blink behind either lamp's glare is one gap too" {
+  set_time_limit(120s)
+  scene = each(Scene { on_axis_glare: Glare {} }, Scene { off_axis_glare: Glare {} })
+  var driver = calibrated_driver()
+  Sitter.set_scene(scene)
+  expect distance(driver.settle(), middle) <= tolerance
+
+  // The rested lamp is tried again in the middle of the longer blink.
+  driver.expect_harmless_blink(each(100ms, 400ms))
+}
+
+// Has the sitter blink, and expects one gap, with the pointer still on both sides of it.
+fn Driver.expect_harmless_blink(edit self, length: Duration) {
+  before = @pointer else panic("no pointer")
 
   Sitter.blink(length)
   var in_gap = List<Bool>()
   for _ in 0..length / 4ms + 12 {
-    pointer = driver.pointer
-    reading = driver.poll()
+    pointer = @pointer
+    reading = @poll()
     in_gap.push(reading == :gap(:blink))
     expect if reading is :gap(:blink) {
-      driver.pointer == pointer
+      @pointer == pointer
     } else {
       distance(reading, before) <= 8.0
     }

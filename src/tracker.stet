@@ -37,6 +37,15 @@ pub fn Tracker.new(sensor: Sensor) -> Tracker {
 pub fn Tracker.pin_offsets(edit self) { @cornea.pin() }
 
 pub fn Tracker.sample(edit self) -> Sample {
+  claim if succeeds and result.sight is :offset(_) { last_pair_showed_eye() }
+
+  // The sample is what `follow` made of that last pair.
+  claim if succeeds {
+    last View.new returned view
+      and last Tracker.follow(_, view) returned sight
+      and identical(result, Sample { time: view.time, sight })
+  }
+
   if @seen_at is none and @search.next_lead(edit @frames, @sensor) is some(lead) {
     @aim = lead
     @lamps = Lamps(@search.lighting)
@@ -59,12 +68,16 @@ fn Tracker.look(edit self) -> View {
 }
 
 fn Tracker.follow(edit self, view: View) -> Sight {
-  // The eye counts as seen only with a whole pupil, a reflection and no glare.
-  claim if result is :offset(_) {
-    view.pupil is not none
-      and (view.on_axis is :spot(_) or view.off_axis is :spot(_))
-      and view.on_axis is not :glare
-      and view.off_axis is not :glare
+  claim if result is :offset(_) { view.shows_eye() }
+  claim if view.shows_eye() and view.on_axis is :spot(_) and view.off_axis is :spot(_) {
+    result is :offset(_)
+  }
+
+  // Without the eye, the window waits in place, and it's a blink for the first 400 ms.
+  claim if view.shows_eye() { @seen_at == view.time } else { identical(@aim, old @aim) }
+  claim if not view.shows_eye() and not view.has_glare() {
+    is_recent = old @seen_at is some(seen_at) and view.time - seen_at <= 400ms
+    result == :gap(if is_recent { :blink } else { :lost })
   }
 
   if @seen_at is some(seen_at) and view.time - seen_at > longest_blink { @seen_at = none }
@@ -88,6 +101,9 @@ data View { time: Duration, pupil: Point?, on_axis: Reflection, off_axis: Reflec
 
 fn View.new(pair: Pair, expected: Point) -> View {
   claim never allocates
+  claim last pupil.locate returned center and identical(result.pupil, center)
+  claim identical(result.on_axis, reflection.locate(pair, :on_axis))
+  claim identical(result.off_axis, reflection.locate(pair, :off_axis))
 
   View {
     time: pair.time,
@@ -96,6 +112,17 @@ fn View.new(pair: Pair, expected: Point) -> View {
     off_axis: reflection.locate(pair, :off_axis),
   }
 }
+
+// The eye counts as seen only with a whole pupil, a reflection and no glare.
+spec fn View.shows_eye(self) -> Bool {
+  @pupil is not none
+    and (@on_axis is :spot(_) or @off_axis is :spot(_))
+    and @on_axis is not :glare
+    and @off_axis is not :glare
+}
+
+// Whether a call examined any close-ups, and the eye was in the last of them.
+pub spec fn last_pair_showed_eye() -> Bool { last View.new returned view and view.shows_eye() }
 
 fn View.has_glare(self) -> Bool { @on_axis is :glare or @off_axis is :glare }
 

@@ -51,6 +51,17 @@ test "a shut eye is a blink for 400 ms, and then lost" {
   expect tracker.sees_eye()
 }
 
+test "the window waits in place through a blink" {
+  var tracker = Tracker(Camera.sensor())
+  for _ in 0..2 { expect tracker.sees_eye() }
+  last_open = Camera.capture.calls.size - 1
+
+  Sitter.set_scene(Scene { lid: 1.0 })
+  for _ in 0..20 { expect tracker.sample().sight == :gap(:blink) }
+  calls = Camera.capture.calls
+  expect calls[last_open..].all(call => call.args.window == calls[last_open].args.window)
+}
+
 test "an eye is found anywhere on the sensor" (pose: Pose, across: Percent, down: Percent) {
   // The margin keeps the largest pupil on the sensor, wherever it looks.
   head = Point(40.0 + 5.6 * F64(across), 42.0 + 4.1 * F64(down))
