@@ -3,7 +3,7 @@
 pub module
 
 import ./camera { Camera, Sensor, Window }
-import ./src/blink_filter { BlinkFilter, ends_seen }
+import ./src/blink_filter { BlinkFilter, extended, settled }
 import ./src/calibration { Calibration, dot_count, dots }
 import ./src/fixation { Fixation }
 import ./src/frames
@@ -71,10 +71,21 @@ pub fn Driver.poll(edit self) -> Reading fails CameraFault uses Camera {
   // Whichever lamps are in use, the eye has to be in frames that this very poll read.
   claim last_pair_showed_eye() or (@pointer == old @pointer and (fails or result is :gap(_)))
 
-  // Nor can a lid that's still opening move it. `was_seen` has an entry for each sample so far.
-  claim @filter.was_seen
-    == old @filter.was_seen + [any Tracker.sample(_) returned sample { sample.sight is :offset(_) }]
-  claim if @pointer != old @pointer { ends_seen(@filter.was_seen, 12) }
+  // `since_gap` has the offset of each sample since the latest gap or fault.
+  claim every Tracker.sample(_) returned sample {
+    succeeds and identical(@filter.since_gap, extended(old @filter.since_gap, sample.sight))
+  }
+
+  claim if fails { @filter.since_gap.size == 0 }
+
+  // A position comes as soon as there are twelve. It's made of the middle four, so a lid that's
+  // still opening, or has just begun to fall, has no part in it.
+  claim if succeeds { (result is :gap(_)) == (@filter.since_gap.size < 12) }
+  claim if succeeds
+      and @calibration is some(fitted)
+      and settled(@filter.since_gap) is some(offset) {
+    result == :position(screens.position_at(@screen, fitted.place_for(offset)))
+  }
 
   match @next_sample().sight {
     :gap(gap) => :gap(gap)

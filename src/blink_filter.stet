@@ -15,24 +15,33 @@ pub type BlinkFilter {
   recent: [Point; span] = [origin; span],
   unbroken: Size = 0,
   latest_gap: Gap = :lost,
-  pub readonly was_seen: ProofOnly<List<Bool>> = proof_only([]),
+  pub readonly since_gap: ProofOnly<List<Point>> = proof_only([]),
 } where unbroken <= span
-  claim ends_seen(@was_seen, @unbroken)
+  claim @unbroken == min(@since_gap.size, span)
+  claim every i in span - @unbroken..span {
+    identical(@recent[i], @since_gap[@since_gap.size - span + i])
+  }
 
-// Whether the eye was seen in each of the last `count` samples.
-pub spec fn ends_seen(was_seen: [Bool], count: Int) -> Bool {
-  count <= was_seen.size and every i in was_seen.size - count..was_seen.size { was_seen[i] }
+// All the offsets since the latest gap, after one more sample.
+pub spec fn extended(since_gap: [Point], sight: Sight) -> [Point] {
+  if sight is :offset(offset) { since_gap + [offset] } else { [] }
+}
+
+// The mean of the middle four of the last twelve offsets, if there have been twelve.
+pub spec fn settled(since_gap: [Point]) -> Point? {
+  if since_gap.size < 12 { none } else { mean(since_gap[since_gap.size - 8..since_gap.size - 4]) }
 }
 
 pub fn BlinkFilter.new() -> BlinkFilter { BlinkFilter {} }
 
 // Takes the next sample, and returns what can be trusted. A gap lasts until the eye has settled.
 pub fn BlinkFilter.pass(edit self, sight: Sight) -> Sight {
-  claim @was_seen == old @was_seen + [sight is :offset(_)]
+  claim identical(@since_gap, extended(old @since_gap, sight))
   claim if sight is :gap(gap) { result == :gap(gap) }
-  claim if result is :offset(_) { ends_seen(@was_seen, 12) }
+  claim (result is :offset(_)) == (@since_gap.size >= 12)
+  claim if result is :offset(offset) { identical(settled(@since_gap), offset) }
 
-  @was_seen = proof_only(@was_seen + [sight is :offset(_)])
+  @since_gap = proof_only(extended(@since_gap, sight))
   match sight {
     :gap(gap) => {
       @latest_gap = gap
