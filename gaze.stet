@@ -52,6 +52,7 @@ pub unique type Driver {
 // Call this and the methods below inside `with Camera = …`, always with the same camera.
 pub fn Driver.new(screen: Screen) -> Driver uses Camera {
   claim any Camera.sensor() returned sensor { sensor == result.tracker.sensor }
+  claim Camera.capture never called
 
   Driver { screen, tracker: Tracker(Camera.sensor()) }
 }

@@ -53,6 +53,9 @@ pub fn Frames.capture<R: Plain>(
   lighting: Lighting,
   examine: pure fn(Pair) -> R,
 ) -> R {
+  // Both frames are new, so neither can be from before a blink or a switch of lamps.
+  claim if succeeds { Frame.capture.calls.size == 2 }
+
   _ = @first.capture(window, lighting.first)
   time = @second.capture(window, lighting.second)
   examine(Pair { first: @first, second: @second, window, lighting, time })
@@ -62,8 +65,11 @@ pub fn Frames.capture<R: Plain>(
 fn Frame.capture(edit self, window: Window, lamp: Lamp?) -> Duration {
   claim if succeeds {
     @window == window
-      and last Camera.capture returned :captured(exposure)
+      and last Camera.capture(_, lit, pixels) returned :captured(exposure)
       and exposure.window == window
+      and lit == lamp
+      and identical(@pixels, pixels)
+      and result == exposure.time
   }
 
   for _ in 0..max_attempts {
@@ -86,6 +92,8 @@ pub fn Pair.nearest_sample(self, place: Point) -> (Int, Int)? {
 }
 
 pub fn Pair.difference(self, x: Int, y: Int) -> Int {
+  claim result == @first.pixels[y][x] - @second.pixels[y][x]
+
   Int(@first.pixels[y][x]) - Int(@second.pixels[y][x])
 }
 

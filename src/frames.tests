@@ -46,3 +46,43 @@ test "half a pair is no pair" {
   Camera.capture.answer_next(each(:failed, :timed_out, :malformed))
   expect difference_at(48, 38) fails :no_frame
 }
+
+type Mishap = on_time | old_window | torn
+data Request { is_moved: Bool, lighting: Lighting }
+
+// Fills each frame with its window's left edge, so that only frames of one window cancel out.
+type StampingCamera { mishaps: List<Mishap>, window: Window = Window { left: 0, top: 0 } }
+
+StampingCamera is Camera {
+  forward sensor
+
+  fn capture(edit self, window: Window, _lamp: Lamp?, edit pixels: Pixels) -> Camera.capture {
+    mishap = @mishaps.pop() else :on_time
+    if mishap is :on_time { @window = window }
+    stamp = if mishap is :torn { 255 } else { u8(@window.left) }
+    pixels = [[stamp; window_side]; window_side]
+    if mishap is :torn { :failed } else { :captured(Exposure { window: @window, time: 0s }) }
+  }
+}
+
+test "a pair's pixels are of one window, whichever frames are late or torn" (
+  mishaps: List<Mishap>,
+  requests: List<Request>,
+) {
+  var frames = Frames()
+  with Camera = StampingCamera { mishaps } {
+    for request in requests {
+      window = Window { left: if request.is_moved { 20 } else { 10 }, top: 0 }
+      seen = frames.capture(
+        window,
+        request.lighting,
+        pair => (pair.brightness(:on_axis, 5, 5), pair.difference(5, 5)),
+      ) catch _ {
+        expect mishaps.any(mishap => mishap is not :on_time)
+        continue
+      }
+
+      expect seen == (window.left, 0)
+    }
+  }
+}
