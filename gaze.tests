@@ -1,3 +1,4 @@
+import bytes
 import ./simulator { Glare, Scene, Simulator, Sitter }
 import ./src/fixtures { offsets_at_dots }
 
@@ -136,4 +137,12 @@ test "a camera's fault leaves the pointer, and the driver carries on afterward" 
   expect driver.poll() fails :no_frame
   expect driver.poll() == :gap(:lost) and driver.pointer == pointer
   expect distance(driver.settle(), middle) <= tolerance
+}
+
+test "a driver has room for two windows of pixels, and for little else" {
+  size = bytes.memory_size(calibrated_driver()) else panic("a driver can't be measured")
+  window_size = 96 * 96
+
+  // The rest, such as the filter and the calibration, takes less than a third of a window.
+  expect 2 * window_size <= size < 2 * window_size + window_size / 3
 }

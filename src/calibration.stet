@@ -30,9 +30,14 @@ pub type Calibration { sphere_radius: F64, across: [F64; 6], down: [F64; 6] }
 
 // Takes the eye's offset at each dot. Returns none if no smooth map leads from them to the dots.
 pub fn Calibration.fit(offsets: [Point; dot_count]) -> Calibration? {
-  fits = sphere_radii.filter_map(radius => fit_on_sphere(offsets, radius))
-  best = try fits.min_by(fit => fit.worst_miss(offsets))
-  if best.worst_miss(offsets) <= max_miss { best } else { none }
+  var best: Calibration? = none, least_miss = F64.infinity()
+  for radius in sphere_radii {
+    fit = fit_on_sphere(offsets, radius) else continue
+    miss = fit.worst_miss(offsets)
+    if miss < least_miss { (best, least_miss) = (fit, miss) }
+  }
+
+  if least_miss <= max_miss { best } else { none }
 }
 
 pub fn Calibration.place_for(self, offset: Point) -> Point {

@@ -30,7 +30,8 @@ pub table Lighting | first: Lamp? | second: Lamp? {
 }
 
 // `window` is where the camera says that it read the pixels, or none if they're no whole frame.
-type Frame { window: Window? = none, pixels: Pixels = [[0; window_side]; window_side] }
+// It's unique because a copy would be a third window of pixels.
+unique type Frame { window: Window? = none, pixels: Pixels = [[0; window_side]; window_side] }
 
 pub unique type Frames { first: Frame, second: Frame }
 

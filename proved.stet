@@ -1,0 +1,20 @@
+// Claims about all of the driver's calls together. On the calls themselves, they'd also bind a
+// user's camera, which may well wrap another camera.
+
+import cost
+import ./camera { Camera }
+import ./gaze { Driver, Screen }
+import ./src/frames
+
+// A new `pub` method of Driver belongs here too.
+pub fn make_every_call(screen: Screen, edit driver: Driver, patience: Duration) {
+  // Every frame is read into a Frame, so that the rules in src/frames.stet cover them all.
+  claim never uses Camera.capture except [frames.Frame.capture]
+
+  // With nothing on the heap, a driver stays the size that it starts at.
+  claim cost.memory(except: [Camera]) <= 0
+
+  _ = Driver(screen)
+  _ = driver.poll()
+  driver.calibrate(_ => {}, patience)
+}
