@@ -1,4 +1,5 @@
 import bytes
+import ./camera { Lamp, Pixels }
 import ./simulator { Glare, Scene, Simulator, Sitter }
 import ./src/fixtures { offsets_at_dots }
 
@@ -64,6 +65,113 @@ test "a calibration that the eye doesn't follow fails, and keeps the one before"
   })
 
   expect distance(driver.poll(), middle) <= tolerance
+}
+
+// The time of the camera's latest frame.
+fn camera_time() -> Duration {
+  :captured(exposure) =
+    Camera.capture.calls[Camera.capture.calls.size - 1].result else panic("no frame")
+  exposure.time
+}
+
+test "the dots go clockwise from the top left, after the middle, and each takes 900 ms" {
+  set_time_limit(120s)
+  var driver = Driver(screen), shown = List<(Int, Int)>(), times = List<Duration>()
+  _ = driver.settle()
+  driver.calibrate(dot => {
+    shown.push((dot.x, dot.y))
+    times.push(camera_time())
+    look_at(dot)
+  })
+
+  expect shown == [
+    (960, 540),
+    (192, 108),
+    (960, 108),
+    (1728, 108),
+    (1728, 540),
+    (1728, 972),
+    (960, 972),
+    (192, 972),
+    (192, 540),
+  ]
+
+  // That's 500 ms to react, and 100 samples of 4 ms.
+  times.push(camera_time())
+  for i in 0..9 { expect (times[i + 1] - times[i]).ms() == 900 }
+}
+
+// Changes the scene at set times, in the middle of one of the driver's calls.
+type Director { cues: List<(Duration, Scene)> }
+
+Director is Camera {
+  forward sensor
+
+  fn capture(self, window: Window, lamp: Lamp?, edit pixels: Pixels) -> Camera.capture {
+    answer = Camera.capture(window, lamp, edit pixels)
+    :captured(exposure) = answer else return answer
+    if @cues.last_where(cue => cue.0 <= exposure.time) is some(cue) { Sitter.set_scene(cue.1) }
+    answer
+  }
+}
+
+// How long the middle dot takes, with cues that are timed from when it appears.
+fn time_at_middle_dot(cues: [(Duration, Scene)]) -> Duration {
+  var driver = Driver(screen)
+  _ = driver.settle()
+  start = camera_time()
+  with Camera = Director { cues: cues.map(((time, scene)) => (start + time, scene)) } {
+    offset = driver.wait_for_fixation(none, 10s) else panic("no steady look")
+    expect offset.distance_to(Scene { head: origin }.pupil()) < 0.1
+  }
+
+  camera_time() - start
+}
+
+test "a steady look elsewhere is ignored while the eye has yet to react to a dot" {
+  Sitter.set_scene(Scene { gaze: Point(0.2, 0.8) })
+  expect time_at_middle_dot([(460ms, Scene {})]).ms() == 900
+}
+
+test "a blink only pauses a dot's count" {
+  // The eye is shut for 100 ms, and then the filter holds back eleven samples.
+  expect time_at_middle_dot([(800ms, Scene { lid: 1.0 }), (900ms, Scene {})]).ms() == 900 + 100 + 44
+}
+
+test "a dot waits ten seconds for the eye, or as long as it's told to" {
+  set_time_limit(120s)
+  var driver = Driver(screen)
+  _ = driver.settle()
+  Sitter.set_scene(Scene { lid: 1.0 })
+
+  // A sample takes 66 ms during a search, and one may fall at each end of the wait.
+  var start = camera_time()
+  expect driver.calibrate(_ => {}) fails CalibrationFailure.no_steady_look(middle)
+  expect 10s < camera_time() - start < 10s + 140ms
+
+  start = camera_time()
+  expect driver.calibrate(_ => {}, patience: 1s) fails CalibrationFailure.no_steady_look(middle)
+  expect 1s < camera_time() - start < 1s + 140ms
+}
+
+test "a steady look beside one dot fails the calibration, and there's still no pointer" {
+  set_time_limit(120s)
+  var driver = Driver(screen)
+  beside = Position { x: 1200, y: 540 }
+  expect driver.calibrate(
+    dot => look_at(if dot == middle { beside } else { dot })
+  ) fails CalibrationFailure.looks_disagree
+  expect driver.settle() is :uncalibrated and driver.pointer is none
+}
+
+type DisplayClosed {}
+
+test "a calibration passes on a failure of the camera or of the display" {
+  var driver = calibrated_driver()
+  expect driver.calibrate(_ => fail DisplayClosed {}) fails DisplayClosed {}
+  Camera.capture.answer_next(:failed)
+  expect driver.calibrate(look_at) fails CameraFault.no_frame
+  expect distance(driver.settle(), middle) <= tolerance
 }
 
 test "once a calibration has begun with one lamp, the other can't shift the offsets" {

@@ -23,3 +23,21 @@ test "an eye that doesn't move, or only moves along a line, is refused" {
   expect Calibration.fit([Point(2.0, 3.0); dot_count]) is none
   expect Calibration.fit(offsets_at_dots(dot => Point(30.0 * dot.x, 4.0))) is none
 }
+
+test "a fit may miss a dot by 2% of the screen, and no more" {
+  // A quadratic bends toward a stray look at the middle dot, and is left with about 4/9 of its
+  // error.
+  var offsets = offsets_at_dots(offset_for)
+  offsets[0] = offset_for(Point(0.54, 0.5))
+  calibration = Calibration.fit(offsets) else panic("no fit")
+  expect 0.017 < calibration.place_for(offsets[0]).distance_to(dots[0]) <= 0.02
+
+  offsets[0] = offset_for(Point(0.55, 0.5))
+  expect Calibration.fit(offsets) is none
+}
+
+test "an offset that's no number is refused" {
+  var offsets = offsets_at_dots(offset_for)
+  offsets[each(0, 8)].x = each(F64.nan(), F64.infinity())
+  expect Calibration.fit(offsets) is none
+}
