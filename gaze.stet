@@ -48,11 +48,14 @@ pub unique type Driver {
   claim every method {
     @tracker.sensor == old @tracker.sensor and @screen == old @screen
   }
+  claim every method except [calibrate] { identical(@calibration, old @calibration) }
+  claim every method except [poll] { @pointer == old @pointer }
 
 // Call this and the methods below inside `with Camera = …`, always with the same camera.
 pub fn Driver.new(screen: Screen) -> Driver uses Camera {
   claim any Camera.sensor() returned sensor { sensor == result.tracker.sensor }
   claim Camera.capture never called
+  claim result.screen == screen and result.calibration is none and result.filter.since_gap.size == 0
 
   Driver { screen, tracker: Tracker(Camera.sensor()) }
 }
@@ -104,8 +107,10 @@ pub fn Driver.poll(edit self) -> Reading fails CameraFault uses Camera {
 pub fn Driver.calibrate<E>(edit self, show: fn(Position) fails E, patience: Duration = 10s)
     fails CalibrationFailure | CameraFault | E uses Camera {
   claim before Camera.capture(window, _, _) { lies_within(window, old @tracker.sensor) }
-  claim @pointer == old @pointer
   claim if succeeds { @calibration is not none } else { identical(@calibration, old @calibration) }
+  claim if succeeds {
+    last Calibration.fit returned fitted and identical(@calibration, fitted)
+  }
 
   @tracker.pin_offsets()
   var offsets = [origin; dot_count]

@@ -30,8 +30,12 @@ pub type Calibration { sphere_radius: F64, across: [F64; 6], down: [F64; 6] }
 
 // Takes the eye's offset at each dot. Returns none if no smooth map leads from them to the dots.
 pub fn Calibration.fit(offsets: [Point; dot_count]) -> Calibration? {
+  claim if result is some(fitted) { fitted.hits_within(offsets, 0.02) }
+
   var best: Calibration? = none, least_miss = F64.infinity()
   for radius in sphere_radii {
+    invariant if best is some(fitted) { fitted.hits_within(offsets, least_miss) }
+
     fit = fit_on_sphere(offsets, radius) else continue
     miss = fit.worst_miss(offsets)
     if miss < least_miss { (best, least_miss) = (fit, miss) }
@@ -57,9 +61,22 @@ fn fit_on_sphere(offsets: [Point; dot_count], sphere_radius: F64) -> Calibration
 }
 
 fn Calibration.worst_miss(self, offsets: [Point; dot_count]) -> F64 {
+  claim result.is_nan() or @hits_within(offsets, result)
+
   var worst = 0.0
-  for i, offset in offsets { worst = max(worst, @place_for(offset).distance_to(dots[i])) }
+  for i, offset in offsets {
+    invariant worst.is_nan()
+      or every k in 0..i { @place_for(offsets[k]).distance_to(dots[k]) <= worst }
+
+    worst = max(worst, @place_for(offset).distance_to(dots[i]))
+  }
+
   worst
+}
+
+// Whether each offset leads to within a share of the screen from its dot.
+spec fn Calibration.hits_within(self, offsets: [Point; dot_count], share: F64) -> Bool {
+  every i in 0..9 { @place_for(offsets[i]).distance_to(dots[i]) <= share }
 }
 
 fn terms_of(offset: Point, sphere_radius: F64) -> [F64; 6] {
