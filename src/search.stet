@@ -1,6 +1,6 @@
 // Looks for a lost eye. A survey is slow, so each one gives several leads to try in close-up.
 
-import ../camera { Sensor }
+import ../camera { Camera, Sensor }
 import ./frames { Frames, Lighting }
 import ./peaks { Leads }
 import ./point { Point }
@@ -17,6 +17,10 @@ pub fn Search.new() -> Search { Search {} }
 
 // The next place to look. If the leads have run out, it makes a survey, which may show none.
 pub fn Search.next_lead(edit self, edit frames: Frames, sensor: Sensor) -> Point? {
+  // The surveys are made in order, and one that the camera fails is made again.
+  claim before Camera.capture(window, _, _) { window == windows.survey(sensor, old @surveys_done) }
+  claim @surveys_done == old @surveys_done + Int(succeeds and Camera.capture called)
+
   if @leads.next() is some(lead) { return lead }
 
   // Glare can hide the pupil from either lamp, so each pass over the sensor has another lighting.

@@ -1,4 +1,4 @@
-import ../camera { Camera, Lamp }
+import ../camera { Camera, Lamp, Pixels, Window }
 import ../simulator { Glare, Scene, Simulator, Sitter }
 import ./fixtures { Percent, Pose, examine_scene }
 
@@ -118,6 +118,53 @@ test "the smallest sensor works, and so does one that takes several surveys" {
   with Camera, Sitter = Simulator(Scene { head }, sensor, window_lag: 2) {
     var tracker = Tracker(sensor)
     expect tracker.finds_eye(6)
+  }
+}
+
+// Adds a speck to each survey, far from the eye, that stands out more than the pupil does.
+type Decoy {}
+
+Decoy is Camera {
+  forward sensor
+
+  fn capture(self, window: Window, lamp: Lamp?, edit pixels: Pixels) -> Camera.capture {
+    answer = Camera.capture(window, lamp, edit pixels)
+    if window.step > 1 {
+      pixels[10][10] = if lamp == :on_axis { 220 } else { 0 }
+    }
+
+    answer
+  }
+}
+
+test "a false lead costs one sample, and no second survey" {
+  var tracker = Tracker(Camera.sensor())
+  with Camera = Decoy {} {
+    expect tracker.sample().sight == :gap(:lost)
+    expect tracker.sees_eye()
+  }
+
+  expect Camera.capture.calls.count(call => call.args.window.step > 1) == 2
+}
+
+test "each search starts afresh, with both lamps" {
+  var tracker = Tracker(Camera.sensor())
+  expect tracker.sees_eye()
+  Sitter.set_scene(Scene { head: Point(90.0, 400.0) })
+  for _ in 0..100 { expect tracker.sample().sight is :gap(_) }
+
+  lost_at = Camera.capture.calls.size
+  expect tracker.sees_eye()
+  expect Camera.capture.calls[lost_at..].all(call => call.args.lamp is not none)
+}
+
+test "the smallest pupil is found where four tiles meet" {
+  sensor = Sensor { width: 1536, height: 1536 }
+  center = Point(each(764.0, 768.0), each(764.0, 768.0))
+  head = center.minus(Scene { head: Point(0.0, 0.0) }.pupil())
+  with Camera, Sitter = Simulator(Scene { head, pupil_radius: 8.0 }, sensor) {
+    var tracker = Tracker(sensor)
+    expect tracker.finds_eye(4, tolerance: 1.0)
   }
 }
 

@@ -36,6 +36,18 @@ pub fn survey(sensor: Sensor, number: Size) -> Window {
   Window { left, top, columns, rows, step }
 }
 
+// Every pixel of the sensor is less than a step from a sample of one of a pass's surveys.
+pub proof fn surveys_cover(sensor: Sensor, x: Size, y: Size) {
+  require x < sensor.width, y < sensor.height
+
+  spec number = y / survey_side * surveys_along(sensor.width) + x / survey_side
+  spec window = survey(sensor, number)
+
+  claim number < survey_count(sensor)
+  claim 0 <= x - window.left < window.columns * window.step
+  claim 0 <= y - window.top < window.rows * window.step
+}
+
 fn surveys_along(side: SensorSide) -> Int { side.ceil_div(survey_side) }
 
 // Where a survey starts along one side of the sensor, and how many samples it has that way.
