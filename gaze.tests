@@ -247,6 +247,15 @@ test "a camera's fault leaves the pointer, and the driver carries on afterward" 
   expect distance(driver.settle(), middle) <= tolerance
 }
 
+test "a camera's fault in the middle of a blink doesn't make the eye lost" {
+  var driver = calibrated_driver()
+  pointer = driver.pointer
+  Sitter.set_scene(Scene { lid: 1.0 })
+  Camera.capture.answer_next(:failed)
+  expect driver.poll() fails :no_frame
+  expect driver.poll() == :gap(:blink) and driver.pointer == pointer
+}
+
 test "a driver has room for two windows of pixels, and for little else" {
   size = bytes.memory_size(calibrated_driver()) else panic("a driver can't be measured")
   window_size = 96 * 96

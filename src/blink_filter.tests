@@ -22,3 +22,10 @@ test "nothing within four samples of a blink gets through" (
   for _ in 0..7 { expect filter.pass(steady) == :gap(:blink) }
   expect filter.pass(steady) == steady
 }
+
+test "a gap keeps its reason until the eye has settled" {
+  gap = Sight.gap(each(Gap.all))
+  var filter = BlinkFilter()
+  expect filter.pass(gap) == gap
+  for _ in 0..11 { expect filter.pass(:offset(origin)) == gap }
+}
