@@ -1,7 +1,7 @@
 import bytes
 import ./camera { Lamp, Pixels }
 import ./simulator { Glare, Scene, Simulator, Sitter }
-import ./src/fixtures { offsets_at_dots }
+import ./src/fixtures { Pose, offsets_at_dots }
 
 const screen = Screen { width: 1920, height: 1080 }
 const middle = Position { x: 960, y: 540 }
@@ -201,6 +201,15 @@ test "a blink behind either lamp's glare is one gap too" {
 
   // The rested lamp is tried again in the middle of the longer blink.
   driver.expect_harmless_blink(each(100ms, 400ms))
+}
+
+test "a lid drags a small pupil's center a little, but not the pointer" {
+  set_time_limit(120s)
+  var driver = calibrated_driver()
+  pose = Pose { across: 8, down: 8, shift: 14, radius: 8 }
+  Sitter.set_scene(Scene { ..pose.scene(), on_axis_glare: Glare {} })
+  expect driver.settle() is :position(_)
+  driver.expect_harmless_blink(each(340ms, 360ms, 380ms))
 }
 
 // Has the sitter blink, and expects one gap, with the pointer still on both sides of it.

@@ -1,6 +1,6 @@
 // Scenes and shortcuts that several modules' tests share.
 
-import ../camera { Camera, Window }
+import ../camera { Camera, Exposure, Lamp, Pixels, Sensor, Window, window_side }
 import ../simulator { Scene, Simulator }
 import ./calibration { dot_count, dots }
 import ./frames { Frames, Lighting, Pair }
@@ -12,6 +12,30 @@ pub const around_eye = Window { left: 272, top: 192 }
 pub fn examine_scene<R: Plain>(scene: Scene, lighting: Lighting, examine: pure fn(Pair) -> R) -> R {
   var frames = Frames()
   with Camera = Simulator(scene) { frames.capture(around_eye, lighting, examine) }
+}
+
+// Shows a picture under the on-axis lamp, and black otherwise.
+type Painting { picture: Pixels }
+
+Painting is Camera {
+  fn sensor(self) -> Sensor { Sensor { width: window_side, height: window_side } }
+
+  fn capture(self, window: Window, lamp: Lamp?, edit pixels: Pixels) -> Camera.capture {
+    pixels = if lamp == :on_axis { @picture } else { [[0; window_side]; window_side] }
+    :captured(Exposure { window, time: 0s })
+  }
+}
+
+// Examines a shape that the simulator can't draw. `paint` gets places from the window's center.
+pub fn examine_painting<R: Plain>(paint: fn(Point) -> u8, examine: pure fn(Pair) -> R) -> R {
+  var picture = [[u8(0); window_side]; window_side], frames = Frames()
+  for y in 0..window_side {
+    for x in 0..window_side { picture[y][x] = paint(Point.of_pixel(x - 48, y - 48)) }
+  }
+
+  with Camera = Painting { picture } {
+    frames.capture(Window { left: 0, top: 0 }, :alternating, examine)
+  }
 }
 
 pub fn offsets_at_dots(offset_for: fn(Point) -> Point) -> [Point; dot_count] {

@@ -1,5 +1,5 @@
 import ../simulator { Scene }
-import ./fixtures { Percent, Pose, examine_scene }
+import ./fixtures { Percent, Pose, examine_painting, examine_scene }
 import ./frames { Lighting }
 
 // How far the located pupil is from the true one, starting from a seed that's off by `miss`.
@@ -36,4 +36,42 @@ test "a lid hides the pupil before it drags its center" {
 test "a lid that's as bright as the pupil still hides it" {
   expect error_of(Scene { bright_pupil: 90.0 }, :on_axis_only) is not none
   expect error_of(Scene { bright_pupil: 90.0, lid: 0.33 }, :on_axis_only) is none
+}
+
+test "a lid hides any pupil before it drags its center far" (pose: Pose, lighting: Lighting) {
+  scene = pose.scene()
+  open_error = error_of(scene, lighting) else panic("no pupil")
+
+  // A sliver of two pixels can pass unnoticed, and that's more of a small pupil's outline.
+  max_drag = if pose.radius < 10 { 0.75 } else { 0.5 }
+
+  // The simulated lid's edge falls 90 pixels, from 45 above the head.
+  pupil_top = scene.pupil().y - scene.pupil_radius - (scene.head.y - 45.0)
+  for covered in [0.5, 1.0, 1.5, 2.0, 3.0, 4.0] {
+    if error_of(Scene { ..scene, lid: (pupil_top + covered) / 90.0 }, lighting) is some(error) {
+      expect error < open_error + max_drag
+    }
+  }
+
+  expect error_of(Scene { ..scene, lid: (pupil_top + scene.pupil_radius) / 90.0 }, lighting) is none
+}
+
+// Whether a bright ellipse with these two radii is taken for a pupil.
+fn passes_for_pupil(across: F64, down: F64) -> Bool {
+  examine_painting(
+    at => {
+      beyond = (Point(at.x / across, at.y / down).length() - 1.0) * down
+      u8((150.0 * (0.5 - beyond)).to_int_clamped(0, 150))
+    },
+    pair => locate(pair, Point(48.0, 48.0)) is not none,
+  )
+}
+
+test passes_for_pupil {
+  4.0, 4.0   => false
+  8.0, 8.0   => true
+  22.0, 22.0 => true
+  28.0, 28.0 => false
+  16.0, 12.0 => true
+  16.0, 10.0 => false
 }

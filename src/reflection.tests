@@ -1,6 +1,6 @@
 import ../camera { Camera, Pixels, Window }
 import ../simulator { Glare, Scene, Simulator }
-import ./fixtures { Pose, around_eye, examine_scene }
+import ./fixtures { Pose, around_eye, examine_painting, examine_scene }
 import ./frames { Frames, Lighting }
 
 fn reflection_in(scene: Scene, lamp: Lamp, lighting: Lighting = :alternating) -> Reflection {
@@ -25,6 +25,20 @@ test "a large patch or a second spot is glare, for its own lamp alone" {
 
   expect reflection_in(scene, :off_axis) is :glare
   expect reflection_in(scene, :on_axis) is :spot(_)
+}
+
+fn reflection_of_square(side: F64, level: u8) -> Reflection {
+  examine_painting(
+    at => if 0.0 <= at.x < side and 0.0 <= at.y < side { level } else { 0 },
+    pair => locate(pair, :on_axis),
+  )
+}
+
+test "a reflection nearly saturates, and is at most eight pixels across" {
+  expect reflection_of_square(8.0, 225) is :absent
+  expect reflection_of_square(8.0, 226) is :spot(place)
+    and place.distance_to(Point(51.5, 51.5)) < 1e-9
+  expect reflection_of_square(9.0, 226) is :glare
 }
 
 type HotPixel {}

@@ -224,3 +224,10 @@ test "glare that's too faint to saturate is escaped by a search, and stays escap
   expect tracker.finds_eye(110)
   for _ in 0..70 { expect tracker.sees_eye() }
 }
+
+test "a pupil without a reflection is a blink" {
+  var tracker = Tracker(Camera.sensor())
+  time = tracker.sample().time
+  view = View { time, pupil: tracker.aim, on_axis: :absent, off_axis: :absent }
+  expect tracker.follow(view) == :gap(:blink)
+}
