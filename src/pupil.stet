@@ -41,7 +41,7 @@ pub fn locate(pair: Pair, seed: Point) -> Point? {
 
   // Rays from one side of the pupil are too sparse on the other to notice a lid there.
   if center.distance_to(start) > min_radius / 3.0 { center = try center_from(pair, center) }
-  windows.on_sensor(pair.window, center)
+  if is_evenly_lit(pair, center) { windows.on_sensor(pair.window, center) } else { none }
 }
 
 fn center_from(pair: Pair, seed: Point) -> Point? {
@@ -68,16 +68,29 @@ fn center_from(pair: Pair, seed: Point) -> Point? {
 
 // The median difference near a point, which a reflection there can't sway.
 fn level_around(pair: Pair, place: Point) -> Int? {
+  levels = try sorted_around(pair, place, (x, y) => pair.difference(x, y))
+  levels[12]
+}
+
+// The halos of two small spots of glare, one from each lamp, can differ by a disc that's as flat
+// and round as a pupil. But in its own frame, a halo fades toward its rim.
+fn is_evenly_lit(pair: Pair, center: Point) -> Bool {
+  levels = sorted_around(pair, center, (x, y) => pair.brightness(:on_axis, x, y)) else return false
+  levels[12] - levels[3] < min_contrast
+}
+
+// The levels of 25 samples around a point, lowest first.
+fn sorted_around(pair: Pair, place: Point, level_at: pure fn(Int, Int) -> Int) -> [Int; 25]? {
   (x, y) = try pair.nearest_sample(place)
   var levels = [0; 25]
   for i in 0..25 {
     (column, row) = (x + 2 * (i % 5 - 2), y + 2 * (i / 5 - 2))
     if not pair.has(column, row) { return none }
-    levels[i] = pair.difference(column, row)
+    levels[i] = level_at(column, row)
   }
 
   sorted.sort_unstable(edit levels, (a, b) => a < b)
-  levels[12]
+  levels
 }
 
 // A ray escapes if it finds no edge at all, as across a lid that's as bright as the pupil.

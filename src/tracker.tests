@@ -231,3 +231,42 @@ test "a pupil without a reflection is a blink" {
   view = View { time, pupil: tracker.aim, on_axis: :absent, off_axis: :absent }
   expect tracker.follow(view) == :gap(:blink)
 }
+
+test "a spot of glare from each lamp, on a shut eye, is no pupil" {
+  Sitter.set_scene(Scene {
+    lid: 1.0,
+    daylight: 0.0,
+    on_axis_glare: Glare { radius: 2.0 },
+    off_axis_glare: Glare { radius: 0.0 },
+  })
+
+  var tracker = Tracker(Camera.sensor())
+  for _ in 0..6 { expect tracker.sample().sight == :gap(:lost) }
+}
+
+type GlareRadius = Int where -5 <= it <= 30
+data Spot { across: i8, down: i8, radius: GlareRadius }
+
+fn Spot.glare(self) -> Glare {
+  Glare { offset: Point.of_pixel(@across, @down), radius: F64(@radius) }
+}
+
+test "no noise, daylight or glare passes for an eye that's shut" (
+  noise: u8,
+  daylight: u8,
+  on_axis: Spot?,
+  off_axis: Spot?,
+  seed: Int,
+) {
+  scene = Scene {
+    lid: 1.0,
+    daylight: F64(daylight),
+    on_axis_glare: on_axis.map(spot => spot.glare()),
+    off_axis_glare: off_axis.map(spot => spot.glare()),
+  }
+
+  with Camera, Sitter = Simulator(scene, noise: noise, seed: seed) {
+    var tracker = Tracker(Camera.sensor())
+    for _ in 0..6 { expect tracker.sample().sight is :gap(_) }
+  }
+}
