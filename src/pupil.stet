@@ -68,19 +68,25 @@ fn center_from(pair: Pair, seed: Point) -> Point? {
 
 // The median difference near a point, which a reflection there can't sway.
 fn level_around(pair: Pair, place: Point) -> Int? {
-  levels = try sorted_around(pair, place, (x, y) => pair.difference(x, y))
+  var levels = try levels_near(pair, place, (x, y) => pair.difference(x, y))
+  sorted.sort_unstable(edit levels, (a, b) => a < b)
   levels[12]
 }
 
 // The halos of two small spots of glare, one from each lamp, can differ by a disc that's as flat
 // and round as a pupil. But in its own frame, a halo fades toward its rim.
 fn is_evenly_lit(pair: Pair, center: Point) -> Bool {
-  levels = sorted_around(pair, center, (x, y) => pair.brightness(:on_axis, x, y)) else return false
-  levels[12] - levels[3] < min_contrast
+  levels = levels_near(pair, center, (x, y) => pair.brightness(:on_axis, x, y)) else return false
+
+  // This compares the median with the fourth lowest, in less time than a sort would take.
+  levels.any(low => {
+    levels.count(level => level < low) <= 3
+      and levels.count(level => level < low + min_contrast) > 12
+  })
 }
 
-// The levels of 25 samples around a point, lowest first.
-fn sorted_around(pair: Pair, place: Point, level_at: pure fn(Int, Int) -> Int) -> [Int; 25]? {
+// The levels of 25 samples around a point.
+fn levels_near(pair: Pair, place: Point, level_at: pure fn(Int, Int) -> Int) -> [Int; 25]? {
   (x, y) = try pair.nearest_sample(place)
   var levels = [0; 25]
   for i in 0..25 {
@@ -89,7 +95,6 @@ fn sorted_around(pair: Pair, place: Point, level_at: pure fn(Int, Int) -> Int) -
     levels[i] = level_at(column, row)
   }
 
-  sorted.sort_unstable(edit levels, (a, b) => a < b)
   levels
 }
 
