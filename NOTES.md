@@ -14,11 +14,12 @@
 
 ## Other rules that a user would notice
 - A position is the mean of four samples. The four before a gap and the four after it are dropped, and the gap is reported until twelve in a row have seen the eye.
-- A lid that covers more than a sliver of the pupil is a gap, even if it stays there.
-- For 400 ms, a missing eye is a `blink`, whatever hid it, and the window waits in place. After that it's `lost`, and the driver searches. A new driver starts as `lost`, and so does one whose camera has just failed.
+- A lid that covers more than a sliver of the pupil is a gap, even if it stays there. A sliver that stays can shift the smallest pupil's center by most of a pixel, and the pointer with it.
+- A pupil has to be evenly lit, so that the halo of a spot of glare isn't taken for one.
+- For 400 ms, a missing eye is a `blink`, unless glare is seen, and the window waits in place. After that it's `lost`, and the driver searches. A new driver starts as `lost`. After a camera's fault, an open eye is `lost` until twelve samples in a row have seen it.
 - A sensor that's more than 768 pixels wide or high is searched in tiles of that size, one for each poll.
 - Glare is anything in the window that nearly saturates, other than one small spot for each lamp and lone hot pixels. The switch leaves no gap, and the rested lamp is tried every 250 ms.
-- Fainter glare that hides the pupil is escaped only once the eye is lost.
+- Fainter glare that hides the pupil is escaped only once the eye is lost. If it hides the pupil in just some samples, the eye is never lost, and the `blink` can last as long as the glare.
 - If a calibration begins with one lamp, and the two have never been seen together, the other lamp alone gives a `glare` gap.
 - A frame from a window that wasn't asked for is read again. The fourth in a row is a fault.
 - The dots start in the middle, and go clockwise from the top left, a tenth of the screen in from its edges.
