@@ -1,7 +1,6 @@
 // Claims about all of the driver's calls together. On the calls themselves, they'd also bind a
 // user's camera, which may well wrap another camera.
 
-import cost
 import ./camera { Camera }
 import ./gaze { Driver, Screen }
 import ./src/frames
@@ -11,10 +10,12 @@ pub fn make_every_call(screen: Screen, edit driver: Driver, patience: Duration) 
   // Every frame is read into a Frame, so that the rules in src/frames.stet cover them all.
   claim never uses Camera.capture except [frames.Frame.capture]
 
-  // With nothing on the heap, a driver stays the size that it starts at.
-  claim cost.memory(except: [Camera]) <= 0
-
   _ = Driver(screen)
   _ = driver.poll()
   driver.calibrate(_ => {}, patience)
+}
+
+// Dropping a driver frees nothing, so it can own nothing on the heap, and never grows.
+pub fn drop_driver(take _driver: Driver) {
+  claim never frees
 }

@@ -31,6 +31,7 @@ pub type Calibration { sphere_radius: F64, across: [F64; 6], down: [F64; 6] }
 // Takes the eye's offset at each dot. Returns none if no smooth map leads from them to the dots.
 pub fn Calibration.fit(offsets: [Point; dot_count]) -> Calibration? {
   claim if result is some(fitted) { fitted.hits_within(offsets, 0.02) }
+  claim never allocates
 
   var best: Calibration? = none, least_miss = F64.infinity()
   for radius in sphere_radii {
