@@ -241,6 +241,15 @@ test "the pointer stays put as the head shifts and the lamps switch" {
   }
 }
 
+test "a speck of glare that touches a reflection doesn't throw the pointer" {
+  var driver = calibrated_driver()
+  target = Position { x: 400, y: 200 }
+  Sitter.set_scene(Scene { on_axis_glare: Glare { offset: Point(2.0, 3.0), radius: 0.5 } })
+  look_at(target)
+  for _ in 0..60 { _ = driver.poll() }
+  expect distance(driver.poll(), target) <= tolerance
+}
+
 test "a gaze beyond the screen stops at its edge" {
   var driver = calibrated_driver()
   look_at(Position { x: 2100, y: -100 })
