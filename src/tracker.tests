@@ -270,3 +270,36 @@ test "no noise, daylight or glare passes for an eye that's shut" (
     for _ in 0..6 { expect tracker.sample().sight is :gap(_) }
   }
 }
+
+type Nearby = Int where -7 <= it <= 7
+
+// Glare beside one lamp's reflection, from too faint to saturate to larger than the reflection.
+data Speck { lamp: Lamp, across: Nearby, down: Nearby, strength: Percent }
+
+fn Speck.in_scene(self, scene: Scene) -> Scene {
+  offset = scene.reflection(@lamp).minus(scene.head).plus(Point.of_pixel(@across, @down))
+  glare = Glare { offset, radius: -4.0 + 0.07 * F64(@strength) }
+  match @lamp {
+    :on_axis => Scene { ..scene, on_axis_glare: glare }
+    :off_axis => Scene { ..scene, off_axis_glare: glare }
+  }
+}
+
+// Takes some samples, and expects each to be a gap or the offset that the eye truly has.
+fn Tracker.expect_no_false_offset(edit self, samples: Size) {
+  scene = Sitter.scene()
+  for _ in 0..samples {
+    if @sample().sight is :offset(offset) {
+      expect offset.distance_to(scene.pupil().minus(scene.head)) < 1.0
+    }
+  }
+}
+
+test "no glare by a reflection gives a false offset" (pose: Pose, speck: Speck) {
+  Sitter.set_scene(pose.scene())
+  var tracker = Tracker(Camera.sensor())
+  expect tracker.finds_eye(8, tolerance: 1.0)
+
+  Sitter.set_scene(speck.in_scene(pose.scene()))
+  tracker.expect_no_false_offset(12)
+}
