@@ -1,4 +1,4 @@
-import ../simulator { Scene }
+import ../simulator { Glare, Scene }
 import ./fixtures { Percent, Pose, examine_painting, examine_scene }
 import ./frames { Lighting }
 
@@ -54,6 +54,17 @@ test "a lid hides any pupil before it drags its center far" (pose: Pose, lightin
   }
 
   expect error_of(Scene { ..scene, lid: (pupil_top + scene.pupil_radius) / 90.0 }, lighting) is none
+}
+
+test "the halos of a spot of glare from each lamp are no pupil" {
+  scene = Scene {
+    lid: 1.0,
+    daylight: 0.0,
+    on_axis_glare: Glare { radius: 2.0 },
+    off_axis_glare: Glare { radius: 0.0 },
+  }
+
+  expect examine_scene(scene, :alternating, pair => locate(pair, scene.head)) is none
 }
 
 // Whether a bright ellipse with these two radii is taken for a pupil.

@@ -5,7 +5,11 @@ import ./frames { Pair, shine_level }
 import ./point { Point, origin }
 import ./windows
 
-// The cornea is so curved that a lamp's image in it is at most this many pixels across.
+// The cornea is so curved that a lamp's image in it is at most a disc of this radius, in pixels. A
+// wider spot has glare mixed into it, which would drag its center.
+const max_radius = 2.65
+
+// Shining samples that span more than this are glare, without a closer look.
 const max_span = 8
 
 // Anything but one small spot is glare. That includes a second spot, since taking the wrong one for
@@ -32,7 +36,9 @@ pub fn locate(pair: Pair, lamp: Lamp) -> Reflection {
   }
 
   if bounds.span() <= 0 { return :absent }
-  :spot(windows.on_sensor(pair.window, center_of(pair, lamp, bounds)))
+
+  spot = measure(pair, lamp, bounds)
+  if spot.radius > max_radius { :glare } else { :spot(windows.on_sensor(pair.window, spot.center)) }
 }
 
 fn shines(pair: Pair, lamp: Lamp, x: Int, y: Int) -> Bool {
@@ -45,23 +51,29 @@ fn is_hot_pixel(pair: Pair, lamp: Lamp, x: Int, y: Int) -> Bool {
   not neighbors.any(((column, row)) => shines(pair, lamp, column, row))
 }
 
+// `radius` is that of an even disc whose light is as widely spread.
+data Spot { center: Point, radius: F64 }
+
 // A spot's middle is saturated, so it's the dimmer samples of its rim that place it within a pixel.
-fn center_of(pair: Pair, lamp: Lamp, spot: Bounds) -> Point {
+fn measure(pair: Pair, lamp: Lamp, bounds: Bounds) -> Spot {
   var background = 0
-  spot.visit(pair, margin: 2, (x, y) => {
-    if spot.distance_to(x, y) == 2 and not shines(pair, lamp, x, y) {
+  bounds.visit(pair, margin: 2, (x, y) => {
+    if bounds.distance_to(x, y) == 2 and not shines(pair, lamp, x, y) {
       background = max(background, pair.brightness(lamp, x, y))
     }
   })
 
-  var sum = origin, total = 0.0
-  spot.visit(pair, margin: 1, (x, y) => {
+  var sum = origin, squares = 0.0, total = 0.0
+  bounds.visit(pair, margin: 1, (x, y) => {
     weight = F64(max(pair.brightness(lamp, x, y) - background, 0))
     sum = sum.plus(Point.of_pixel(x, y).times(weight))
+    squares += F64(x * x + y * y) * weight
     total += weight
   })
 
-  sum.times(1.0 / total)
+  center = sum.times(1.0 / total)
+  variance = squares / total - center.length().powi(2)
+  Spot { center, radius: (2.0 * variance).sqrt() }
 }
 
 // The smallest rectangle around some samples. It includes its edges, and starts out empty.

@@ -34,11 +34,23 @@ fn reflection_of_square(side: F64, level: u8) -> Reflection {
   )
 }
 
-test "a reflection nearly saturates, and is at most eight pixels across" {
-  expect reflection_of_square(8.0, 225) is :absent
-  expect reflection_of_square(8.0, 226) is :spot(place)
-    and place.distance_to(Point(51.5, 51.5)) < 1e-9
-  expect reflection_of_square(9.0, 226) is :glare
+test "a reflection nearly saturates, and is small" {
+  expect reflection_of_square(4.0, 225) is :absent
+  expect reflection_of_square(4.0, 226) is :spot(place)
+    and place.distance_to(Point(49.5, 49.5)) < 1e-9
+  expect reflection_of_square(each(5.0, 8.0, 9.0), 226) is :glare
+}
+
+fn reflection_of_disc(radius: F64) -> Reflection {
+  examine_painting(
+    at => if at.length() <= radius { 255 } else { 0 },
+    pair => locate(pair, :on_axis),
+  )
+}
+
+test "a round reflection may be five pixels across, and not seven" {
+  expect reflection_of_disc(2.5) is :spot(_)
+  expect reflection_of_disc(3.0) is :glare
 }
 
 type HotPixel {}
