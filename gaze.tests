@@ -250,6 +250,23 @@ test "a speck of glare that touches a reflection doesn't throw the pointer" {
   expect distance(driver.poll(), target) <= tolerance
 }
 
+test "a reflection that's half off the sensor doesn't throw the pointer" {
+  var driver = calibrated_driver()
+  target = Position { x: 960, y: 108 }
+  look_at(target)
+
+  // The head sinks until its reflections have left the sensor, while the pupil is still on it.
+  Sitter.set_scene(Scene { ..Sitter.scene(), head: Point(320.0, 470.0), pupil_radius: 12.0 })
+  for _ in 0..110 { _ = driver.poll() }
+  expect distance(driver.settle(), target) <= tolerance
+
+  Sitter.set_scene(Scene { ..Sitter.scene(), head_speed: Point(0.0, 40.0) })
+  for _ in 0..80 {
+    reading = driver.poll()
+    expect reading is :gap(_) or distance(reading, target) <= tolerance
+  }
+}
+
 test "a gaze beyond the screen stops at its edge" {
   var driver = calibrated_driver()
   look_at(Position { x: 2100, y: -100 })
