@@ -303,3 +303,32 @@ test "no glare by a reflection gives a false offset" (pose: Pose, speck: Speck) 
   Sitter.set_scene(speck.in_scene(pose.scene()))
   tracker.expect_no_false_offset(12)
 }
+
+type Edge = left | right | top | bottom
+
+test "no edge of the sensor gives a false offset" (pose: Pose, edge: Edge, lamp: Lamp) {
+  sensor = Sensor { width: 96, height: 96 }
+  scene = Scene { ..pose.scene(), head: Point(44.0, 55.0) }
+  with Camera, Sitter = Simulator(scene, sensor) {
+    var tracker = Tracker(sensor)
+    expect tracker.finds_eye(8, tolerance: 1.0)
+
+    // That lamp's reflection crosses the edge, half a pixel at a time.
+    for step in -8..=6 {
+      beyond = F64(step) / 2.0 + F64(pose.shift) / 200.0
+      place = match edge {
+        :left => Point(-beyond, 55.0)
+        :right => Point(95.0 + beyond, 55.0)
+        :top => Point(44.0, -beyond)
+        :bottom => Point(44.0, 95.0 + beyond)
+      }
+
+      Sitter.set_scene(Scene {
+        ..scene,
+        head: scene.head.plus(place.minus(scene.reflection(lamp))),
+      })
+
+      tracker.expect_no_false_offset(1)
+    }
+  }
+}
