@@ -15,6 +15,7 @@
 ## Other rules that a user would notice
 - A position is the mean of four samples. The four before a gap and the four after it are dropped, and the gap is reported until twelve in a row have seen the eye.
 - A lid that covers more than a sliver of the pupil is a gap, even if it stays there. A sliver that stays can shift the smallest pupil's center by most of a pixel, and the pointer with it.
+- A reflection that reaches the sensor's edge isn't used. Without the other lamp's, that's a gap.
 - A pupil has to be evenly lit, so that the halo of a spot of glare isn't taken for one.
 - For 400 ms, a missing eye is a `blink`, unless glare is seen, and the window waits in place. After that it's `lost`, and the driver searches. A new driver starts as `lost`. After a camera's fault, an open eye is `lost` until twelve samples in a row have seen it.
 - A sensor that's more than 768 pixels wide or high is searched in tiles of that size, one for each poll.

@@ -37,6 +37,12 @@ pub fn locate(pair: Pair, lamp: Lamp) -> Reflection {
 
   if bounds.span() <= 0 { return :absent }
 
+  // The middle of a spot that the window cuts short isn't where the reflection is.
+  if not pair.has(bounds.left - 1, bounds.top - 1)
+      or not pair.has(bounds.right + 1, bounds.bottom + 1) {
+    return :absent
+  }
+
   spot = measure(pair, lamp, bounds)
   if spot.radius > max_radius { :glare } else { :spot(windows.on_sensor(pair.window, spot.center)) }
 }
