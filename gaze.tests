@@ -267,6 +267,17 @@ test "a reflection that's half off the sensor doesn't throw the pointer" {
   }
 }
 
+test "faint glare that hides the pupil only at times doesn't keep an open eye in a blink" {
+  set_time_limit(120s)
+  var driver = calibrated_driver()
+  target = Position { x: 1050, y: 255 }
+  glare = Glare { offset: Point(-6.0, -14.2), radius: -3.6 }
+  Sitter.set_scene(Scene { off_axis_glare: glare, pupil_radius: 10.4 })
+  look_at(target)
+  for _ in 0..500 { _ = driver.poll() }
+  for _ in 0..130 { expect distance(driver.poll(), target) <= tolerance }
+}
+
 test "a gaze beyond the screen stops at its edge" {
   var driver = calibrated_driver()
   look_at(Position { x: 2100, y: -100 })
