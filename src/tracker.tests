@@ -332,3 +332,52 @@ test "no edge of the sensor gives a false offset" (pose: Pose, edge: Edge, lamp:
     }
   }
 }
+
+type ClearFrames = Int where 0 <= it <= 50
+type VeiledFrames = Int where 1 <= it <= 120
+
+// Lays faint glare over the top of the pupil in some of one lamp's frames, in a repeating pattern.
+type Veil { lamp: Lamp, clear: ClearFrames, veiled: VeiledFrames, frames: Size = 0 }
+
+Veil is Camera {
+  forward sensor
+
+  fn capture(edit self, window: Window, lamp: Lamp?, edit pixels: Pixels) -> Camera.capture {
+    answer = Camera.capture(window, lamp, edit pixels)
+    if lamp != @lamp { return answer }
+    @frames += 1
+    if @frames % (@clear + @veiled) < @clear { return answer }
+
+    pupil = Sitter.scene().pupil()
+    for row in 0..window.rows {
+      for column in 0..window.columns {
+        place = windows.on_sensor(window, Point.of_pixel(column, row)).minus(pupil)
+        if place.x.abs() < 30.0 and -20.0 < place.y < -4.0 { pixels[row][column] = 190 }
+      }
+    }
+
+    answer
+  }
+}
+
+fn expect_escape_from(veil: Veil) {
+  sensor = Sensor { width: 96, height: 96 }
+  with Camera, Sitter = Simulator(Scene { head: Point(48.0, 55.0) }, sensor) {
+    var tracker = Tracker(sensor)
+    expect tracker.sees_eye()
+    with Camera = Veil { ..veil } {
+      start = tracker.sample().time
+      while tracker.sample().time < start + 1.5s {}
+      for _ in 0..150 { expect tracker.sees_eye() }
+    }
+  }
+}
+
+test "however one lamp's faint glare comes and goes, the eye is soon seen without a gap" (
+  lamp: Lamp,
+  clear: ClearFrames,
+  veiled: VeiledFrames,
+) {
+  set_time_limit(120s)
+  expect_escape_from(Veil { lamp, clear, veiled })
+}
