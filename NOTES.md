@@ -20,7 +20,7 @@
 - For 400 ms, a missing eye is a `blink`, unless glare is seen, and the window waits in place. After that it's `lost`, and the driver searches. A new driver starts as `lost`. After a camera's fault, an open eye is `lost` until twelve samples in a row have seen it.
 - A sensor that's more than 768 pixels wide or high is searched in tiles of that size, one for each poll.
 - Glare is anything in the window that nearly saturates, other than lone hot pixels and one spot for each lamp, of up to 5 pixels across. The switch leaves no gap, and the rested lamp is tried every 250 ms.
-- Fainter glare that hides the pupil is escaped only once the eye is lost. If it hides the pupil in just some samples, the eye is never lost, and the `blink` can last as long as the glare.
+- Fainter glare that hides the pupil is a `blink` at first. Each lamp is tried alone once the eye is lost, or once the pupil has vanished three times with no blink or steady second between. A rested lamp is trusted again after a second in which it never hides the pupil.
 - If a calibration begins with one lamp, and the two have never been seen together, the other lamp alone gives a `glare` gap.
 - A frame from a window that wasn't asked for is read again. The fourth in a row is a fault.
 - The dots start in the middle, and go clockwise from the top left, a tenth of the screen in from its edges.

@@ -48,7 +48,7 @@ pub fn Tracker.sample(edit self) -> Sample {
 
   if @seen_at is none and @search.next_lead(edit @frames, @sensor) is some(lead) {
     @aim = lead
-    @lamps = Lamps(@search.lighting)
+    @lamps.restart(@search.lighting)
   }
 
   var view = @look()
@@ -131,6 +131,7 @@ fn View.outcome(self) -> Outcome {
     on_axis_glared: @on_axis is :glare,
     off_axis_glared: @off_axis is :glare,
     saw_pupil: @pupil is not none,
+    saw_reflection: @on_axis is :spot(_) or @off_axis is :spot(_),
     time: @time,
   }
 }

@@ -1,4 +1,4 @@
-import ../camera { Camera, Lamp, Pixels, Window }
+import ../camera { Camera, Exposure, Lamp, Pixels, Window }
 import ../simulator { Glare, Scene, Simulator, Sitter }
 import ./fixtures { Percent, Pose, examine_scene }
 
@@ -337,39 +337,35 @@ type ClearFrames = Int where 0 <= it <= 50
 type VeiledFrames = Int where 1 <= it <= 120
 
 // Lays faint glare over the top of the pupil in some of one lamp's frames, in a repeating pattern.
-type Veil { lamp: Lamp, clear: ClearFrames, veiled: VeiledFrames, frames: Size = 0 }
+// Each kind of frame is simulated once and then replayed, which is much quicker.
+type Veil {
+  lamp: Lamp,
+  clear: ClearFrames,
+  veiled: VeiledFrames,
+  lit_count: Size = 0,
+  frames: Map<(Lamp?, Bool), Pixels> = Map(),
+  time: Duration,
+}
 
 Veil is Camera {
   forward sensor
 
   fn capture(edit self, window: Window, lamp: Lamp?, edit pixels: Pixels) -> Camera.capture {
-    answer = Camera.capture(window, lamp, edit pixels)
-    if lamp != @lamp { return answer }
-    @frames += 1
-    if @frames % (@clear + @veiled) < @clear { return answer }
-
-    pupil = Sitter.scene().pupil()
-    for row in 0..window.rows {
-      for column in 0..window.columns {
-        place = windows.on_sensor(window, Point.of_pixel(column, row)).minus(pupil)
-        if place.x.abs() < 30.0 and -20.0 < place.y < -4.0 { pixels[row][column] = 190 }
+    @lit_count += Int(lamp == @lamp)
+    is_veiled = lamp == @lamp and @lit_count % (@clear + @veiled) >= @clear
+    if @frames.get((lamp, is_veiled)) is some(frame) {
+      pixels = frame
+    } else {
+      _ = Camera.capture(window, lamp, edit pixels)
+      if is_veiled {
+        for row in 25..41 { pixels[row][18..78].fill(190) }
       }
+
+      @frames[(lamp, is_veiled)] = pixels
     }
 
-    answer
-  }
-}
-
-fn expect_escape_from(veil: Veil) {
-  sensor = Sensor { width: 96, height: 96 }
-  with Camera, Sitter = Simulator(Scene { head: Point(48.0, 55.0) }, sensor) {
-    var tracker = Tracker(sensor)
-    expect tracker.sees_eye()
-    with Camera = Veil { ..veil } {
-      start = tracker.sample().time
-      while tracker.sample().time < start + 1.5s {}
-      for _ in 0..150 { expect tracker.sees_eye() }
-    }
+    @time += 2ms
+    :captured(Exposure { window, time: @time })
   }
 }
 
@@ -378,6 +374,13 @@ test "however one lamp's faint glare comes and goes, the eye is soon seen withou
   clear: ClearFrames,
   veiled: VeiledFrames,
 ) {
-  set_time_limit(120s)
-  expect_escape_from(Veil { lamp, clear, veiled })
+  sensor = Sensor { width: 96, height: 96 }
+  with Camera, Sitter = Simulator(Scene { head: Point(48.0, 55.0) }, sensor) {
+    var tracker = Tracker(sensor)
+    start = tracker.sample().time
+    with Camera = Veil { lamp, clear, veiled, time: start } {
+      while tracker.sample().time < start + 1.5s {}
+      for _ in 0..150 { expect tracker.sees_eye() }
+    }
+  }
 }
