@@ -184,6 +184,18 @@ test "once a calibration has begun with one lamp, the other can't shift the offs
   expect driver.poll() == :gap(:glare)
 }
 
+test "a sitter whose glare has moved to the other lamp can calibrate again" {
+  set_time_limit(120s)
+  Sitter.set_scene(Scene { on_axis_glare: Glare {} })
+  var driver = Driver(screen)
+  driver.calibrate(look_at)
+
+  Sitter.set_scene(Scene { off_axis_glare: Glare {} })
+  driver.calibrate(look_at, patience: 2s)
+  look_at(middle)
+  expect distance(driver.settle(), middle) <= tolerance
+}
+
 test "a blink is one gap, and neither its start nor its end disturbs the pointer" {
   set_time_limit(120s)
   look_at(each(middle, Position { x: 100, y: 100 }, Position { x: 1000, y: 1000 }))
