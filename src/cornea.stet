@@ -15,9 +15,22 @@ pub fn Cornea.new() -> Cornea { Cornea {} }
 
 // Keeps the point from changing, because a calibration will depend on it. Until then, any lamp
 // that's seen alone may take over as the anchor.
-pub fn Cornea.pin(edit self) { @is_pinned = true }
+pub fn Cornea.pin(edit self) {
+  // Whatever has gone before, a calibration can begin under either lamp.
+  claim @takes_either_lamp()
+
+  @is_pinned = true
+}
+
+spec fn Cornea.takes_either_lamp(self) -> Bool {
+  @anchor is none or @spacing is not none or not @is_pinned
+}
 
 pub fn Cornea.locate(edit self, on_axis: Point?, off_axis: Point?) -> Point? {
+  claim if (old self).takes_either_lamp() {
+    (result is none) == (on_axis is none and off_axis is none)
+  }
+
   if on_axis is none and off_axis is none { return none }
   if @anchor is none or (@spacing is none and not @is_pinned) {
     @anchor = if on_axis is none { :off_axis } else { :on_axis }
