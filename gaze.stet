@@ -112,7 +112,20 @@ pub fn Driver.calibrate<E>(edit self, show: fn(Position) fails E, patience: Dura
     last Calibration.fit returned fitted and identical(@calibration, fitted)
   }
 
-  @tracker.pin_offsets()
+  // An earlier calibration only suits offsets from the point of the cornea that it was made with.
+  claim if fails { identical(@tracker.cornea, old @tracker.cornea) }
+
+  earlier = @tracker.cornea
+  @tracker.cornea.pin()
+  @calibration = @fit_to_dots(show, patience) catch failure {
+    if @tracker.cornea.anchor != earlier.anchor { _ = @filter.pass(:gap(:lost)) }
+    @tracker.cornea = earlier
+    fail failure
+  }
+}
+
+fn Driver.fit_to_dots<E>(edit self, show: fn(Position) fails E, patience: Duration) -> Calibration
+    fails CalibrationFailure | CameraFault | E {
   var offsets = [origin; dot_count]
   for i, place in dots {
     dot = screens.position_at(@screen, place)
@@ -121,8 +134,7 @@ pub fn Driver.calibrate<E>(edit self, show: fn(Position) fails E, patience: Dura
       else fail CalibrationFailure.no_steady_look(dot)
   }
 
-  fitted = Calibration.fit(offsets) else fail CalibrationFailure.looks_disagree
-  @calibration = fitted
+  Calibration.fit(offsets) else fail CalibrationFailure.looks_disagree
 }
 
 fn Driver.wait_for_fixation(edit self, previous: Point?, patience: Duration) -> Point? {

@@ -175,13 +175,37 @@ test "a calibration passes on a failure of the camera or of the display" {
 }
 
 test "once a calibration has begun with one lamp, the other can't shift the offsets" {
+  set_time_limit(120s)
+  var driver = Driver(screen)
+  expect driver.calibrate(dot => {
+    Sitter.set_scene(
+      if dot == middle {
+        Scene { on_axis_glare: Glare {} }
+      } else {
+        Scene { off_axis_glare: Glare {} }
+      }
+    )
+    look_at(dot)
+  }, patience: 1s) fails CalibrationFailure.no_steady_look(Position { x: 192, y: 108 })
+
+  // The driver is ready to try again, with that other lamp.
+  expect driver.settle() is :uncalibrated
+}
+
+test "a calibration that fails under the other lamp doesn't shift the one before" {
+  set_time_limit(120s)
   Sitter.set_scene(Scene { on_axis_glare: Glare {} })
   var driver = Driver(screen)
-  expect driver.calibrate(look_at, patience: 400ms) fails CalibrationFailure.no_steady_look(_)
-  expect driver.poll() is :uncalibrated
+  driver.calibrate(look_at)
 
   Sitter.set_scene(Scene { off_axis_glare: Glare {} })
   expect driver.poll() == :gap(:glare)
+  expect driver.calibrate(_ => {}, patience: 400ms) fails CalibrationFailure.no_steady_look(_)
+
+  // None of the failed calibration's offsets may reach the pointer.
+  Sitter.set_scene(Scene { on_axis_glare: Glare {} })
+  for _ in 0..11 { expect driver.poll() is :gap(_) }
+  expect distance(driver.poll(), middle) <= tolerance
 }
 
 test "a sitter whose glare has moved to the other lamp can calibrate again" {

@@ -9,16 +9,21 @@ const learning_rate = 0.05
 
 // The point is the reflection of `anchor`. `spacing` leads from there to the other lamp's, and is
 // known once both have been seen together.
-pub type Cornea { anchor: Lamp? = none, spacing: Point? = none, is_pinned: Bool = false }
+pub type Cornea {
+  pub readonly anchor: Lamp? = none,
+  spacing: Point? = none,
+  is_pinned: Bool = false,
+}
 
 pub fn Cornea.new() -> Cornea { Cornea {} }
 
-// Keeps the point from changing, because a calibration will depend on it. Until then, any lamp
-// that's seen alone may take over as the anchor.
+// Keeps the next point that's located from changing, because a new calibration will depend on it.
+// Until then, any lamp that's seen alone may take over as the anchor.
 pub fn Cornea.pin(edit self) {
   // Whatever has gone before, a calibration can begin under either lamp.
   claim @takes_either_lamp()
 
+  if @spacing is none { @anchor = none }
   @is_pinned = true
 }
 

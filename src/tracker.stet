@@ -23,7 +23,7 @@ pub unique type Tracker {
   pub readonly sensor: Sensor,
   frames: Frames = Frames(),
   lamps: Lamps = Lamps(),
-  cornea: Cornea = Cornea(),
+  pub cornea: Cornea = Cornea(),
   search: Search = Search(),
   aim: Point,
   seen_at: Duration? = none,
@@ -32,9 +32,6 @@ pub unique type Tracker {
 pub fn Tracker.new(sensor: Sensor) -> Tracker {
   Tracker { sensor, aim: Point.of_pixel(sensor.width / 2, sensor.height / 2) }
 }
-
-// From now on, every offset is measured from the same point of the cornea.
-pub fn Tracker.pin_offsets(edit self) { @cornea.pin() }
 
 pub fn Tracker.sample(edit self) -> Sample {
   claim if succeeds and result.sight is :offset(_) { last_pair_showed_eye() }
