@@ -1,5 +1,5 @@
 import bytes
-import ./camera { Lamp, Pixels }
+import ./camera { Exposure, Lamp, Pixels }
 import ./simulator { Glare, Scene, Simulator, Sitter }
 import ./src/fixtures { Pose, offsets_at_dots }
 
@@ -152,6 +152,27 @@ test "a dot waits ten seconds for the eye, or as long as it's told to" {
   start = camera_time()
   expect driver.calibrate(_ => {}, patience: 1s) fails CalibrationFailure.no_steady_look(middle)
   expect 1s < camera_time() - start < 1s + 140ms
+}
+
+// Sees no one, and has a clock that moves in ticks until it stops. It panics if it's read for long.
+type EmptyRoom { tick: Duration = 1ms, stops_at: Duration, frames: Size = 0 }
+
+EmptyRoom is Camera {
+  fn sensor(self) -> Sensor { Sensor { width: 640, height: 480 } }
+
+  fn capture(edit self, window: Window, _lamp: Lamp?, edit pixels: Pixels) -> Camera.capture {
+    @frames += 1
+    if @frames > 4000 { panic("the driver is still waiting") }
+    pixels = [[0; 96]; 96]
+    :captured(Exposure { window, time: @tick * (min(2ms * @frames, @stops_at) / @tick) })
+  }
+}
+
+test "a calibration ends even if the camera's clock stands still" {
+  with Camera = EmptyRoom { stops_at: 0s } {
+    var driver = Driver(screen)
+    expect driver.calibrate(_ => {}, patience: 1s) fails _
+  }
 }
 
 test "a steady look beside one dot fails the calibration, and there's still no pointer" {
