@@ -175,6 +175,23 @@ test "a calibration ends even if the camera's clock stands still" {
   }
 }
 
+type TickMs = Int where 1 <= it <= 1000
+type StopMs = Int where 0 <= it <= 3000
+
+test "a calibration ends under any clock, and one that's only coarse is no fault" (
+  tick: TickMs,
+  stop: StopMs,
+) {
+  with Camera = EmptyRoom { tick: 1ms * tick, stops_at: 1ms * stop } {
+    var driver = Driver(screen)
+    if stop > 2100 {
+      expect driver.calibrate(_ => {}, patience: 1s) fails CalibrationFailure.no_steady_look(middle)
+    } else {
+      expect driver.calibrate(_ => {}, patience: 1s) fails _
+    }
+  }
+}
+
 test "a steady look beside one dot fails the calibration, and there's still no pointer" {
   set_time_limit(120s)
   var driver = Driver(screen)
