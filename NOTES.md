@@ -22,7 +22,7 @@
 - Glare is anything in the window that nearly saturates, other than lone hot pixels and one spot for each lamp, of up to 5 pixels across. The switch leaves no gap, and the rested lamp is tried every 250 ms.
 - Fainter glare that hides the pupil is a `blink` at first. Each lamp is tried alone once the eye is lost, or once the pupil has vanished three times with no blink or steady second between. A rested lamp is trusted again after a second in which it never hides the pupil.
 - If a calibration begins with one lamp, and the two have never been seen together, the other lamp alone gives a `glare` gap. A new calibration can begin with either.
-- A frame from a window that wasn't asked for is read again. The fourth in a row is a fault.
+- A frame from a window that wasn't asked for is read again. The fourth in a row is a fault, and so is a clock that stands still for 1,000 pairs of frames.
 - The dots start in the middle, and go clockwise from the top left, a tenth of the screen in from its edges.
 - Each dot ignores the eye for 500 ms, and then needs 100 steady samples, away from the dot before, within `patience` (10 s by default). A blink only pauses the count.
 - A calibration that misses any of its dots by more than 2% of the screen is refused. It lasts as long as the driver, and isn't saved.

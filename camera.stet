@@ -41,8 +41,8 @@ pub type Lamp = on_axis | off_axis
 // A window's samples, as `pixels[row][column]`.
 pub type Pixels = [[u8; window_side]; window_side]
 
-// Where a frame was really read, and when, by a clock that never goes back. Many sensors move their
-// window a frame or two late, so it may not be the window that was asked for.
+// Where a frame was really read, and when, by a clock that keeps running and never goes back. Many
+// sensors move their window a frame or two late, so it may not be the window that was asked for.
 pub data Exposure { window: Window, time: Duration }
 
 pub port Camera {

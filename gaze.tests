@@ -171,7 +171,7 @@ EmptyRoom is Camera {
 test "a calibration ends even if the camera's clock stands still" {
   with Camera = EmptyRoom { stops_at: 0s } {
     var driver = Driver(screen)
-    expect driver.calibrate(_ => {}, patience: 1s) fails _
+    expect driver.calibrate(_ => {}, patience: 1s) fails CameraFault.clock_stuck
   }
 }
 

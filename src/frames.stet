@@ -7,16 +7,20 @@ import ./point { Point }
 // A sensor that still reads its old window after this many frames is taken to be stuck.
 const max_attempts = 4
 
+// Every wait goes by the camera's clock, so one that doesn't move in this many pairs is a fault.
+const max_stalled_pairs = 1000
+
 // Only a lamp's mirror image, in the cornea or in eyeglasses, is brighter than this.
 pub const shine_level = 225
 
-pub type CameraFault = no_frame | window_stuck
+pub type CameraFault = no_frame | window_stuck | clock_stuck
 
 pub CameraFault is Shown {
   fn text(self) -> Text {
     match self {
       :no_frame => "the camera didn't deliver a frame"
       :window_stuck => "the camera didn't move its window"
+      :clock_stuck => "the camera's clock has stopped"
     }
   }
 }
@@ -33,7 +37,8 @@ pub table Lighting | first: Lamp? | second: Lamp? {
 // It's unique because a copy would be a third window of pixels.
 unique type Frame { window: Window? = none, pixels: Pixels = [[0; window_side]; window_side] }
 
-pub unique type Frames { first: Frame, second: Frame }
+// `time` is that of the latest pair, and `stalled_pairs` counts those since it last changed.
+pub unique type Frames { first: Frame, second: Frame, time: Duration = 0s, stalled_pairs: Size = 0 }
 
 pub fn Frames.new() -> Frames { Frames { first: Frame {}, second: Frame {} } }
 
@@ -59,6 +64,10 @@ pub fn Frames.capture<R: Plain>(
 
   _ = @first.capture(window, lighting.first)
   time = @second.capture(window, lighting.second)
+  @stalled_pairs = if time == @time { @stalled_pairs + 1 } else { 0 }
+  @time = time
+  if @stalled_pairs >= max_stalled_pairs { fail CameraFault.clock_stuck }
+
   examine(Pair { first: @first, second: @second, window, lighting, time })
 }
 

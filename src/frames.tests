@@ -41,6 +41,20 @@ test "a window that won't move is a fault" with Camera = Simulator(window_lag: 4
   expect difference_at(48, 38) fails :window_stuck
 }
 
+test "a clock that stands still for 1,000 pairs is a fault, until it moves again" {
+  var frames = Frames()
+  for _ in 0..2000 {
+    Camera.capture.answer_next(:captured(Exposure { window: around_eye, time: 0s }))
+  }
+
+  for _ in 0..999 {
+    _ = frames.capture(around_eye, :alternating, pair => pair.time)
+  }
+
+  expect frames.capture(around_eye, :alternating, pair => pair.time) fails :clock_stuck
+  expect frames.capture(around_eye, :alternating, pair => pair.time) > 0s
+}
+
 test "half a pair is no pair" {
   Camera.capture.answer_next(:captured(Exposure { window: around_eye, time: 1ms }))
   Camera.capture.answer_next(each(:failed, :timed_out, :malformed))
