@@ -80,9 +80,27 @@ fn passes_for_pupil(across: F64, down: F64) -> Bool {
 
 test passes_for_pupil {
   4.0, 4.0   => false
+  6.1, 6.1   => false
+  6.5, 6.5   => true
   8.0, 8.0   => true
   22.0, 22.0 => true
   28.0, 28.0 => false
   16.0, 12.0 => true
   16.0, 10.0 => false
+}
+
+// Whether a pupil is located when the part of its outline to the right of `x` is beside a shine.
+fn is_located_with_shine_beyond(x: F64) -> Bool {
+  examine_painting(
+    at => {
+      shines = at.x > x and 13.5 < at.length() < 15.0
+      if shines { 255 } else { u8((150.0 * (12.5 - at.length())).to_int_clamped(0, 150)) }
+    },
+    pair => locate(pair, Point(48.0, 48.0)) is not none,
+  )
+}
+
+test "half of a pupil's outline has to be clear of any shine" {
+  expect is_located_with_shine_beyond(5.0)
+  expect not is_located_with_shine_beyond(-1.0)
 }

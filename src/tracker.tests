@@ -40,6 +40,16 @@ test "the lamps alternate, and the window stays on a still eye" {
   expect calls.size == 12 and calls[4..].all(call => call.args.window == calls[4].args.window)
 }
 
+test "the window moves once the pupil is more than four pixels from its middle" {
+  (shift, should_move) = each((3.5, false), (4.5, true))
+  var tracker = Tracker(Camera.sensor())
+  expect tracker.sees_eye()
+
+  aim = Scene {}.pupil().plus(Point(shift, 0.0))
+  tracker.aim = aim
+  expect tracker.sees_eye() and (tracker.aim != aim) == should_move
+}
+
 test "a shut eye is a blink for 400 ms, and then lost" {
   var tracker = Tracker(Camera.sensor())
   expect tracker.sees_eye()
@@ -201,6 +211,15 @@ test "glare may jump from one lamp to the other, and from both it's a gap" {
 
   Sitter.set_scene(Scene { on_axis_glare: Glare {}, off_axis_glare: Glare {} })
   for _ in 0..3 { expect tracker.sample().sight == :gap(:glare) }
+}
+
+test "a lamp that glares when it takes over is rested in its turn" {
+  Sitter.set_scene(glaring(:on_axis))
+  var tracker = Tracker(Camera.sensor())
+  expect tracker.sample().sight is :offset(_) and tracker.lamps.lighting is :off_axis_only
+
+  Sitter.set_scene(Scene { on_axis_glare: Glare {}, off_axis_glare: Glare {} })
+  expect tracker.sample().sight == :gap(:glare) and tracker.lamps.lighting is :off_axis_only
 }
 
 test "an eye is found behind glare that's wider than the window" {
