@@ -323,6 +323,18 @@ test "no glare by a reflection gives a false offset" (pose: Pose, speck: Speck) 
   tracker.expect_no_false_offset(12)
 }
 
+test "faint glare beside a small pupil doesn't stretch it" {
+  pose = Pose { across: 26, down: 85, shift: 4, radius: 9 }
+  Sitter.set_scene(pose.scene())
+  var tracker = Tracker(Camera.sensor())
+  expect tracker.sees_eye()
+
+  Sitter.set_scene(
+    Speck { lamp: :on_axis, across: 5, down: 6, strength: 29 }.in_scene(pose.scene())
+  )
+  tracker.expect_no_false_offset(150)
+}
+
 type Edge = left | right | top | bottom
 
 test "no edge of the sensor gives a false offset" (pose: Pose, edge: Edge, lamp: Lamp) {
