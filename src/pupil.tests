@@ -67,6 +67,32 @@ test "the halos of a spot of glare from each lamp are no pupil" {
   expect examine_scene(scene, :alternating, pair => locate(pair, scene.head)) is none
 }
 
+type Share = Int where 0 <= it <= 20
+
+// Glare does the most harm to a small pupil with the reflections on its outline.
+test "no faint glare on a pupil's outline drags its center far" (
+  across: Share,
+  down: Share,
+  size: Share,
+  strength: Share,
+) {
+  scene = Scene {
+    gaze: Point(0.2 + 0.012 * F64(across), 0.88 - 0.014 * F64(down)),
+    pupil_radius: 9.5 - 0.075 * F64(size),
+  }
+
+  for direction in directions {
+    place = scene.pupil().plus(direction.times(scene.pupil_radius + 2.0))
+    glare = Glare { offset: place.minus(scene.head), radius: -1.0 - 0.1 * F64(strength) }
+    for glaring in [
+      Scene { ..scene, on_axis_glare: glare },
+      Scene { ..scene, off_axis_glare: glare },
+    ] {
+      expect (error_of(glaring, :alternating) else 0.0) < 1.25
+    }
+  }
+}
+
 // Whether a bright ellipse with these two radii is taken for a pupil.
 fn passes_for_pupil(across: F64, down: F64) -> Bool {
   examine_painting(
