@@ -21,3 +21,9 @@ test "a peak is a good seed, even with a reflection by the pupil's edge" (
   found = examine_scene(pose.scene(), lighting, pair => pupil.locate(pair, try highest(pair)))
   expect found is not none
 }
+
+test "a peak beside a reflection is a good seed for a pupil that's turned away" {
+  scene = Pose { across: 16, down: 27, shift: 6, radius: 17 }.scene()
+  expect examine_scene(scene, :alternating, pair => pupil.locate(pair, try highest(pair)))
+    is not none
+}

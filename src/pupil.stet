@@ -21,6 +21,11 @@ pub const min_contrast = 20
 const ray_count = 32
 const min_edges = 16
 
+// From a pupil's center, reflections leave fewer edges than this only if the eye faces the lamps,
+// so it has to be rounder. Otherwise a halo of glare could stretch it toward the hidden side.
+const ample_edges = 24
+const min_facing_roundness = 0.9
+
 // An eyelash or noise may put a few edges further than this from the outline. A lid puts more.
 const edge_tolerance = 0.5
 const max_strays = 2
@@ -37,14 +42,27 @@ const directions: List<Point> = List.filled_by(ray_count, ray => {
 // the sensor's pixels, while the functions below work in the window's.
 pub fn locate(pair: Pair, seed: Point) -> Point? {
   start = windows.in_window(pair.window, seed)
-  var center = try center_from(pair, start)
+  var outline = try outline_from(pair, start)
 
   // Rays from one side of the pupil are too sparse on the other to notice a lid there.
-  if center.distance_to(start) > min_radius / 3.0 { center = try center_from(pair, center) }
+  if outline.ellipse.center.length() > min_radius / 3.0 {
+    outline = try outline_from(pair, outline.center())
+  }
+
+  if outline.edge_count < ample_edges and outline.ellipse.roundness() < min_facing_roundness {
+    return none
+  }
+
+  center = outline.center()
   if is_evenly_lit(pair, center) { windows.on_sensor(pair.window, center) } else { none }
 }
 
-fn center_from(pair: Pair, seed: Point) -> Point? {
+// An ellipse that's measured from `seed`, and how many edges lie on it.
+data Outline { seed: Point, ellipse: Ellipse, edge_count: Int }
+
+fn Outline.center(self) -> Point { @seed.plus(@ellipse.center) }
+
+fn outline_from(pair: Pair, seed: Point) -> Outline? {
   level = try level_around(pair, seed)
   threshold = F64(level - max(level / 4, min_contrast))
 
@@ -60,10 +78,10 @@ fn center_from(pair: Pair, seed: Point) -> Point? {
     }
   }
 
-  outline = try outline_through(edit edges[..count], max_strays - escaped)
+  (ellipse, edge_count) = try ellipse_through(edit edges[..count], max_strays - escaped)
   is_pupil =
-    min_radius <= outline.radius <= F64(max_radius) and outline.roundness() >= min_roundness
-  if is_pupil { seed.plus(outline.center) } else { none }
+    min_radius <= ellipse.radius <= F64(max_radius) and ellipse.roundness() >= min_roundness
+  if is_pupil { Outline { seed, ellipse, edge_count } } else { none }
 }
 
 // The median difference near a point, which a reflection there can't sway.
@@ -139,11 +157,12 @@ fn is_near_shine(pair: Pair, place: Point) -> Bool {
 }
 
 // Fits an ellipse to the edges, leaving out up to `strays` of them so that the rest agree with it.
-fn outline_through(edit edges: [Point], strays: Int) -> Ellipse? {
+// Returns it with the number of the rest.
+fn ellipse_through(edit edges: [Point], strays: Int) -> (Ellipse, Int)? {
   for count in reverse max(edges.size - strays, min_edges)..edges.size + 1 {
-    outline = try Ellipse.fit(edges[..count])
-    worst = try edges[..count].find_max_by(edge => outline.distance_to(edge))
-    if outline.distance_to(edges[worst]) <= edge_tolerance { return outline }
+    ellipse = try Ellipse.fit(edges[..count])
+    worst = try edges[..count].find_max_by(edge => ellipse.distance_to(edge))
+    if ellipse.distance_to(edges[worst]) <= edge_tolerance { return (ellipse, count) }
     edges.swap(worst, count - 1)
   }
 
