@@ -3,6 +3,9 @@
 ## Open questions
 - **What is there to switch to, with only two lamps?** We take it that the glaring lamp is rested, and the other lamp's frame is paired with an unlit one. If both glare, that's a gap.
 - **How can a driver that holds two windows use a full frame?** We take it that the camera can skip pixels, as most sensors can. A full frame is still slow, but arrives thinned out to fit one window's buffer.
+- **Should a pause between polls count as a gap?** We take it that polling never stops. After a pause of any length, the next seven positions still come wholly or partly from before it. A gap would be safer for clicking by dwell, but would cost eleven polls after each pause.
+- **Is a lid that rests on the pupil's rim a blink?** We take it that it isn't. A sliver that stays can shift the smallest pupil's pointer by about 50 pixels of 1920. Refusing it would leave a sitter with low lids more gaps.
+- **Should a calibration be checked on fresh dots?** It's only compared with the nine looks that made it, and it bends toward a stray one. A steady look 100 pixels beside a corner dot passes, and leaves the pointer about 85 off there. More dots would catch that, and take longer.
 
 ## Rules that must always hold
 1. Frames from different window positions are never subtracted from each other.
@@ -14,16 +17,17 @@
 
 ## Other rules that a user would notice
 - A position is the mean of four samples. The four before a gap and the four after it are dropped, and the gap is reported until twelve in a row have seen the eye.
-- A lid that covers more than a sliver of the pupil is a gap, even if it stays there. A sliver that stays can shift the smallest pupil's center by most of a pixel, and the pointer with it.
+- A lid that covers more than a sliver of the pupil is a gap, even if it stays there.
 - A reflection that reaches the sensor's edge isn't used. Without the other lamp's, that's a gap.
 - A pupil has to be evenly lit, so that the halo of a spot of glare isn't taken for one.
 - For 400 ms, a missing eye is a `blink`, unless glare is seen, and the window waits in place. After that it's `lost`, and the driver searches. A new driver starts as `lost`. After a camera's fault, an open eye is `lost` until twelve samples in a row have seen it.
 - A sensor that's more than 768 pixels wide or high is searched in tiles of that size, one for each poll.
 - Glare is anything in the window that nearly saturates, other than lone hot pixels and one spot for each lamp, of up to 5 pixels across. The switch leaves no gap, and the rested lamp is tried every 250 ms.
 - Fainter glare that hides the pupil is a `blink` at first. Each lamp is tried alone once the eye is lost, or once the pupil has vanished three times with no blink or steady second between. A rested lamp is trusted again after a second in which it never hides the pupil.
+- Faint glare on the rim of a pupil under 20 pixels across can, rarely, shift it by about a pixel, which is some 70 on the screen, with no gap.
 - If a calibration begins with one lamp, and the two have never been seen together, the other lamp alone gives a `glare` gap. A new calibration can begin with either.
 - A frame from a window that wasn't asked for is read again. The fourth in a row is a fault, and so is a clock that stands still for 1,000 pairs of frames.
 - The dots start in the middle, and go clockwise from the top left, a tenth of the screen in from its edges.
 - Each dot ignores the eye for 500 ms, and then needs 100 steady samples, away from the dot before, within `patience` (10 s by default). A blink only pauses the count.
 - A calibration that misses any of its dots by more than 2% of the screen is refused. It lasts as long as the driver, and isn't saved.
-- A gaze beyond the screen puts the pointer at its edge.
+- A gaze beyond the screen puts the pointer at its edge, until the eye has turned too far to be seen.
