@@ -376,6 +376,152 @@ test "a camera's fault in the middle of a blink doesn't make the eye lost" {
   expect driver.poll() == :gap(:blink) and driver.pointer == pointer
 }
 
+// Lets time pass on the camera's clock, other than by reading frames.
+port Pace {
+  wait(length: Duration)
+
+  // From now on, each frame takes this much longer.
+  slow_by(delay: Duration)
+}
+
+// `added` is how far its clock is ahead of the simulator's.
+type Pacer { added: Duration = 0s, delay: Duration = 0s }
+
+Pacer is Pace {
+  fn wait(edit self, length: Duration) { @added += length }
+  fn slow_by(edit self, delay: Duration) { @delay = delay }
+}
+
+Pacer is Camera {
+  forward sensor
+
+  fn capture(edit self, window: Window, lamp: Lamp?, edit pixels: Pixels) -> Camera.capture {
+    answer = Camera.capture(window, lamp, edit pixels)
+    :captured(exposure) = answer else return answer
+    @added += @delay
+    :captured(Exposure { ..exposure, time: exposure.time + @added })
+  }
+}
+
+// How long the simulator takes to read a close-up.
+const frame_time = 2001us
+
+const upper_left = Position { x: 480, y: 270 }
+const lower_right = Position { x: 1440, y: 810 }
+
+// A calibrated driver that has just polled a steady eye 150 times.
+fn steady_driver() -> Driver {
+  var driver = calibrated_driver()
+  driver.expect_positions(150)
+  driver
+}
+
+fn Driver.expect_positions(edit self, polls: Size) {
+  for _ in 0..polls { expect @poll() is :position(_) }
+}
+
+fn Driver.expect_lost(edit self, polls: Size) {
+  pointer = @pointer
+  for _ in 0..polls { expect @poll() == :gap(:lost) and @pointer == pointer }
+}
+
+test "a look from before a pause isn't reported after it" with Camera, Pace = Pacer {} {
+  look_at(upper_left)
+  var driver = steady_driver()
+  Pace.wait(2s)
+  look_at(lower_right)
+  driver.expect_lost(11)
+  expect distance(driver.poll(), lower_right) <= 20.0
+}
+
+test "exactly 100 ms between two polls' frames is no pause" with Camera, Pace = Pacer {} {
+  var driver = steady_driver()
+  Pace.wait(100ms - frame_time)
+  driver.expect_positions(21)
+}
+
+test "anything over 100 ms between two polls' frames is a pause" with Camera, Pace = Pacer {} {
+  var driver = steady_driver()
+  Pace.wait(each(100_001us, 101ms) - frame_time)
+  driver.expect_lost(11)
+  driver.expect_positions(1)
+}
+
+test "short waits don't add up to a pause" with Camera, Pace = Pacer {} {
+  var driver = steady_driver()
+  for _ in 0..60 {
+    Pace.wait(50ms)
+    driver.expect_positions(1)
+  }
+}
+
+test "a slow camera's frames don't add up to a pause" with Camera, Pace = Pacer {} {
+  var driver = steady_driver()
+  Pace.slow_by(60ms - frame_time)
+  driver.expect_positions(60)
+}
+
+test "a second pause starts the count again" with Camera, Pace = Pacer {} {
+  var driver = steady_driver()
+  Pace.wait(500ms)
+  driver.expect_lost(6)
+  Pace.wait(500ms)
+  driver.expect_lost(11)
+  driver.expect_positions(1)
+}
+
+test "a shut eye or glare keeps its reason after a pause" with Camera, Pace = Pacer {} {
+  (scene, pause, reason) = each(
+    (Scene { lid: 1.0 }, 150ms, Gap.blink),
+    (Scene { lid: 1.0 }, 2s, Gap.lost),
+    (Scene { on_axis_glare: Glare {}, off_axis_glare: Glare {} }, 2s, Gap.glare),
+  )
+
+  var driver = steady_driver()
+  pointer = driver.pointer
+  Pace.wait(pause)
+  Sitter.set_scene(scene)
+  expect driver.poll() == :gap(reason) and driver.pointer == pointer
+
+  // Whatever hid the eye before a pause, it's `lost` if it's open after one.
+  Pace.wait(150ms)
+  Sitter.set_scene(Scene {})
+  driver.expect_lost(11)
+  driver.expect_positions(1)
+}
+
+test "a pause is a gap before a calibration too, and right after one" with Camera, Pace = Pacer {} {
+  set_time_limit(120s)
+  var driver = Driver(screen)
+  expect driver.settle() is :uncalibrated
+  Pace.wait(2s)
+  driver.expect_lost(11)
+  expect driver.poll() is :uncalibrated
+
+  driver.calibrate(dot => {
+    Pace.wait(2s)
+    look_at(dot)
+  })
+
+  Pace.wait(2s)
+  driver.expect_lost(11)
+  expect driver.pointer is none
+  driver.expect_positions(1)
+}
+
+test "a calibration that gives up at once doesn't hide a pause" with Camera, Pace = Pacer {} {
+  look_at(upper_left)
+  var driver = calibrated_driver()
+  expect driver.calibrate(_ => {
+    Pace.wait(2s)
+    look_at(lower_right)
+  }, patience: 0s) fails CalibrationFailure.no_steady_look(middle)
+
+  // The calibration took two of the twelve samples.
+  driver.expect_lost(9)
+  expect distance(driver.poll(), lower_right) <= tolerance
+}
+
 test "a driver has room for two windows of pixels, and for little else" {
   size = bytes.memory_size(calibrated_driver()) else panic("a driver can't be measured")
   window_size = 96 * 96
