@@ -75,10 +75,17 @@ pub fn Driver.poll(edit self) -> Reading fails CameraFault uses Camera {
   // Whichever lamps are in use, the eye has to be in frames that this very poll read.
   claim last_pair_showed_eye() or (@pointer == old @pointer and (fails or result is :gap(_)))
 
-  // `since_gap` has the offset of each sample since the latest gap or fault.
+  // `since_gap` has the offset of each sample since the latest gap, fault or pause.
   claim every Tracker.sample(_) returned sample {
-    succeeds and identical(@filter.since_gap, extended(old @filter.since_gap, sample.sight))
+    earlier = if follows_pause(old @tracker.frames.time) { [] } else { old @filter.since_gap[..] }
+    succeeds and identical(@filter.since_gap, extended(earlier, sample.sight))
   }
+
+  // The next pause is timed from this poll's last frame.
+  claim if succeeds { frames.last_frame_was_at(@tracker.frames.time) }
+
+  // A pause never moves the pointer.
+  claim if follows_pause(old @tracker.frames.time) { @pointer == old @pointer }
 
   claim if fails { @filter.since_gap.size == 0 }
 
@@ -166,4 +173,9 @@ fn Driver.next_sample(edit self) -> Sample {
 spec fn lies_within(window: Window, sensor: Sensor) -> Bool {
   (every column in 0..window.columns { 0 <= window.left + column * window.step < sensor.width })
     and (every row in 0..window.rows { 0 <= window.top + row * window.step < sensor.height })
+}
+
+// Whether a call's first frame came more than 100 ms after the frame before it.
+spec fn follows_pause(previous_frame: Duration) -> Bool {
+  frames.first_frame_time() is some(time) and time - previous_frame > 100ms
 }

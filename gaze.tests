@@ -382,14 +382,18 @@ port Pace {
 
   // From now on, each frame takes this much longer.
   slow_by(delay: Duration)
+
+  // The time of every frame so far.
+  times() -> List<Duration>
 }
 
 // `added` is how far its clock is ahead of the simulator's.
-type Pacer { added: Duration = 0s, delay: Duration = 0s }
+type Pacer { added: Duration = 0s, delay: Duration = 0s, times: List<Duration> = [] }
 
 Pacer is Pace {
   fn wait(edit self, length: Duration) { @added += length }
   fn slow_by(edit self, delay: Duration) { @delay = delay }
+  fn times(self) -> List<Duration> { @times }
 }
 
 Pacer is Camera {
@@ -399,6 +403,7 @@ Pacer is Camera {
     answer = Camera.capture(window, lamp, edit pixels)
     :captured(exposure) = answer else return answer
     @added += @delay
+    @times.push(exposure.time + @added)
     :captured(Exposure { ..exposure, time: exposure.time + @added })
   }
 }
@@ -520,6 +525,84 @@ test "a calibration that gives up at once doesn't hide a pause" with Camera, Pac
   // The calibration took two of the twelve samples.
   driver.expect_lost(9)
   expect distance(driver.poll(), lower_right) <= tolerance
+}
+
+type Milliseconds = Int where 0 <= it <= 150
+type Lag = Int where 0 <= it <= 3
+type PollCount = Int where 0 <= it <= 14
+
+// A calibration may give up after two samples, or fail to draw its dot and take none.
+type Interruption = nothing | brief_calibration | slow_dot | no_dot
+
+// A wait, perhaps a calibration that fails, and then some polls. Glare makes some polls look twice.
+data Turn {
+  wait: Milliseconds,
+  delay: Milliseconds,
+  interruption: Interruption,
+  has_glare: Bool,
+  polls: PollCount,
+}
+
+type Turns = List<Turn> where it.size <= 5
+
+// Counts the samples since the latest pause, going only by the frames that the camera delivered.
+type PauseModel { frames_seen: Size, fresh_samples: Size = 12 }
+
+fn PauseModel.note_call(edit self, samples: Size) {
+  times = Pace.times()
+  if times[@frames_seen] - times[@frames_seen - 1] > 100ms { @fresh_samples = 0 }
+  @fresh_samples += samples
+  @frames_seen = times.size
+}
+
+test "whatever the timing, a poll has a position just if twelve samples follow the latest pause" (
+  lag: Lag,
+  turns: Turns,
+) with Camera, Sitter = Simulator(window_lag: lag), Camera, Pace = Pacer {} {
+  set_time_limit(120s)
+  var driver = calibrated_driver(), target = middle
+  var model = PauseModel { frames_seen: Pace.times().size }
+  for turn in turns {
+    // The eye only moves during a pause, so no position may be anywhere but on its target.
+    if turn.wait >= 100 {
+      target = if target == upper_left { lower_right } else { upper_left }
+    }
+
+    Sitter.set_scene(Scene { on_axis_glare: if turn.has_glare { Glare {} } else { none } })
+    look_at(target)
+    Pace.slow_by(1ms * turn.delay)
+    wait = 1ms * turn.wait
+    match turn.interruption {
+      :nothing => Pace.wait(wait)
+      :slow_dot => {
+        expect driver.calibrate(
+          _ => Pace.wait(wait),
+          patience: 0s,
+        ) fails CalibrationFailure.no_steady_look(_)
+        model.note_call(samples: 2)
+      }
+      :brief_calibration => {
+        Pace.wait(wait)
+        expect driver.calibrate(_ => {}, patience: 0s) fails CalibrationFailure.no_steady_look(_)
+        model.note_call(samples: 2)
+      }
+      :no_dot => {
+        Pace.wait(wait)
+        expect driver.calibrate(_ => fail DisplayClosed {}) fails DisplayClosed {}
+      }
+    }
+
+    for _ in 0..turn.polls {
+      pointer = driver.pointer
+      reading = driver.poll()
+      model.note_call(samples: 1)
+      if model.fresh_samples < 12 {
+        expect reading == :gap(:lost) and driver.pointer == pointer
+      } else {
+        expect distance(reading, target) <= tolerance
+      }
+    }
+  }
 }
 
 test "a driver has room for two windows of pixels, and for little else" {

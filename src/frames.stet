@@ -38,7 +38,12 @@ pub table Lighting | first: Lamp? | second: Lamp? {
 unique type Frame { window: Window? = none, pixels: Pixels = [[0; window_side]; window_side] }
 
 // `time` is that of the latest pair, and `stalled_pairs` counts those since it last changed.
-pub unique type Frames { first: Frame, second: Frame, time: Duration = 0s, stalled_pairs: Size = 0 }
+pub unique type Frames {
+  first: Frame,
+  second: Frame,
+  pub readonly time: Duration = 0s,
+  stalled_pairs: Size = 0,
+}
 
 pub fn Frames.new() -> Frames { Frames { first: Frame {}, second: Frame {} } }
 
@@ -90,6 +95,16 @@ fn Frame.capture(edit self, window: Window, lamp: Lamp?) -> Duration {
   }
 
   fail CameraFault.window_stuck
+}
+
+// The time of the first frame that a call read, whether or not it was used.
+pub spec fn first_frame_time() -> Duration? {
+  calls = Camera.capture.calls
+  if calls.size > 0 and calls[0].result is some(:captured(exposure)) { exposure.time } else { none }
+}
+
+pub spec fn last_frame_was_at(time: Duration) -> Bool {
+  last Camera.capture returned :captured(exposure) and exposure.time == time
 }
 
 pub fn Pair.has(self, x: Int, y: Int) -> Bool { 0 <= x < @window.columns and 0 <= y < @window.rows }

@@ -21,7 +21,7 @@ const longest_blink = 400ms
 // `aim` is where the window is centered on the sensor, and `seen_at` is none while the eye is lost.
 pub unique type Tracker {
   pub readonly sensor: Sensor,
-  frames: Frames = Frames(),
+  pub readonly frames: Frames = Frames(),
   lamps: Lamps = Lamps(),
   pub cornea: Cornea = Cornea(),
   search: Search = Search(),
