@@ -3,7 +3,8 @@
 ## Open questions
 - **What is there to switch to, with only two lamps?** We take it that the glaring lamp is rested, and the other lamp's frame is paired with an unlit one. If both glare, that's a gap.
 - **How can a driver that holds two windows use a full frame?** We take it that the camera can skip pixels, as most sensors can. A full frame is still slow, but arrives thinned out to fit one window's buffer.
-- **Should a pause between polls count as a gap?** We take it that polling never stops. After a pause of any length, the next seven positions still come wholly or partly from before it. A gap would be safer for clicking by dwell, but would cost eleven polls after each pause.
+- **Does a wait count as a pause if a calibration ends it, and not a poll?** We take it that it does: more than 100 ms before a dot's first frame drops the samples from before. Otherwise a calibration that gave up within twelve samples would let the next poll report an old look.
+- **Should a pause also forget the spacing of the two lamps' reflections?** It's an average over earlier samples, but says nothing of where the eye looked. We keep it, as part of the calibration. Without it, one lamp's glare after a pause could be a lasting gap.
 - **Is a lid that rests on the pupil's rim a blink?** We take it that it isn't. A sliver that stays can shift the smallest pupil's pointer by about 50 pixels of 1920. Refusing it would leave a sitter with low lids more gaps.
 - **Should a calibration be checked on fresh dots?** It's only compared with the nine looks that made it, and it bends toward a stray one. A steady look 100 pixels beside a corner dot passes, and leaves the pointer about 85 off there. More dots would catch that, and take longer.
 
@@ -14,13 +15,16 @@
 4. The driver holds only two windows of pixels.
 5. There's no pointer until a calibration has succeeded, and it never leaves the screen.
 6. An eye that comes back into view is found again, wherever it is on the sensor.
+7. No position is made from any sample that was taken before a pause.
+8. A pause, like a blink, never moves the pointer.
 
 ## Other rules that a user would notice
 - A position is the mean of four samples. The four before a gap and the four after it are dropped, and the gap is reported until twelve in a row have seen the eye.
 - A lid that covers more than a sliver of the pupil is a gap, even if it stays there.
 - A reflection that reaches the sensor's edge isn't used. Without the other lamp's, that's a gap.
 - A pupil has to be evenly lit, so that the halo of a spot of glare isn't taken for one.
-- For 400 ms, a missing eye is a `blink`, unless glare is seen, and the window waits in place. After that it's `lost`, and the driver searches. A new driver starts as `lost`. After a camera's fault, an open eye is `lost` until twelve samples in a row have seen it.
+- For 400 ms, a missing eye is a `blink`, unless glare is seen, and the window waits in place. After that it's `lost`, and the driver searches. A new driver starts as `lost`. After a camera's fault or a pause, an open eye is `lost` until twelve samples in a row have seen it.
+- A pause runs to a poll's very first frame, even one from the wrong window, and exactly 100 ms isn't one. Time between one poll's frames never is. A pause keeps the calibration and starts no search, and a shut eye or glare after it has its usual reason.
 - A sensor that's more than 768 pixels wide or high is searched in tiles of that size, one for each poll.
 - Glare is anything in the window that nearly saturates, other than lone hot pixels and one spot for each lamp, of up to 5 pixels across. The switch leaves no gap, and the rested lamp is tried every 250 ms.
 - Fainter glare that hides the pupil is a `blink` at first. Each lamp is tried alone once the eye is lost, or once the pupil has vanished three times with no blink or steady second between. A rested lamp is trusted again after a second in which it never hides the pupil.

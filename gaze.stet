@@ -21,6 +21,9 @@ pub type ScreenSide = screens.ScreenSide
 // The eye is ignored for this long after a dot appears.
 const reaction_time = 500ms
 
+// A caller that leaves longer than this between two frames has paused.
+const longest_wait = 100ms
+
 // `uncalibrated` means that the eye is in sight, and ready for a calibration.
 pub type Reading = position(Position) | gap(Gap) | uncalibrated
 
@@ -60,7 +63,8 @@ pub fn Driver.new(screen: Screen) -> Driver uses Camera {
   Driver { screen, tracker: Tracker(Camera.sensor()) }
 }
 
-// Takes one sample of the eye. Call it continually, since a position comes from the last twelve.
+// Takes one sample of the eye. Call it continually, since a position takes twelve in a row, and
+// the count starts again if more than 100 ms pass between one call's frames and the next's.
 pub fn Driver.poll(edit self) -> Reading fails CameraFault uses Camera {
   claim before Camera.capture(window, _, _) { lies_within(window, old @tracker.sensor) }
 
@@ -98,7 +102,7 @@ pub fn Driver.poll(edit self) -> Reading fails CameraFault uses Camera {
     result == :position(screens.position_at(@screen, fitted.place_for(offset)))
   }
 
-  match @next_sample().sight {
+  match @next_sample(after_caller: true).sight {
     :gap(gap) => :gap(gap)
     :offset(offset) => {
       fitted = @calibration else return :uncalibrated
@@ -146,9 +150,9 @@ fn Driver.fit_to_dots<E>(edit self, show: fn(Position) fails E, patience: Durati
 
 fn Driver.wait_for_fixation(edit self, previous: Point?, patience: Duration) -> Point? {
   var look = Fixation(previous)
-  start = @next_sample().time
+  start = @next_sample(after_caller: true).time
   loop {
-    sample = @next_sample()
+    sample = @next_sample(after_caller: false)
     waited = sample.time - start
     if waited > patience { return none }
     if waited >= reaction_time
@@ -159,12 +163,19 @@ fn Driver.wait_for_fixation(edit self, previous: Point?, patience: Duration) -> 
   }
 }
 
-fn Driver.next_sample(edit self) -> Sample {
+// `after_caller` says that the caller's code has run since the last sample, so it may have paused.
+// That goes for each dot too, or a calibration that soon gave up would hide a pause from `poll`.
+fn Driver.next_sample(edit self, after_caller: Bool) -> Sample {
+  left_off = @tracker.frames.time
   sample = @tracker.sample() catch fault {
     // The eye may have blinked while the camera was down.
     _ = @filter.pass(:gap(:lost))
     fail fault
   }
+
+  // The eye may be looking somewhere else after a pause.
+  began_at = @tracker.frames.began_at else panic("a sample has no frames")
+  if after_caller and began_at - left_off > longest_wait { _ = @filter.pass(:gap(:lost)) }
 
   Sample { ..sample, sight: @filter.pass(sample.sight) }
 }

@@ -38,14 +38,18 @@ pub table Lighting | first: Lamp? | second: Lamp? {
 unique type Frame { window: Window? = none, pixels: Pixels = [[0; window_side]; window_side] }
 
 // `time` is that of the latest pair, and `stalled_pairs` counts those since it last changed.
+// `began_at` is the time of the first frame since `begin_sample`, even if that was thrown away.
 pub unique type Frames {
   first: Frame,
   second: Frame,
   pub readonly time: Duration = 0s,
   stalled_pairs: Size = 0,
+  pub readonly began_at: Duration? = none,
 }
 
 pub fn Frames.new() -> Frames { Frames { first: Frame {}, second: Frame {} } }
+
+pub fn Frames.begin_sample(edit self) { @began_at = none }
 
 pub type Pair {
   first: read Frame,
@@ -67,8 +71,12 @@ pub fn Frames.capture<R: Plain>(
   // Both frames are new, so neither can be from before a blink or a switch of lamps.
   claim if succeeds { Frame.capture.calls.size == 2 }
 
-  _ = @first.capture(window, lighting.first)
-  time = @second.capture(window, lighting.second)
+  claim if succeeds {
+    keeps_first_time(old @began_at, @began_at) and last_frame_was_at(@time)
+  }
+
+  _ = @first.capture(window, lighting.first, edit @began_at)
+  time = @second.capture(window, lighting.second, edit @began_at)
   @stalled_pairs = if time == @time { @stalled_pairs + 1 } else { 0 }
   @time = time
   if @stalled_pairs >= max_stalled_pairs { fail CameraFault.clock_stuck }
@@ -76,8 +84,9 @@ pub fn Frames.capture<R: Plain>(
   examine(Pair { first: @first, second: @second, window, lighting, time })
 }
 
-// Reads frames until one is of the window that was asked for, and returns its time.
-fn Frame.capture(edit self, window: Window, lamp: Lamp?) -> Duration {
+// Reads frames until one is of the window that was asked for, and returns its time. If `began_at`
+// is none, it gets the time of the first of them.
+fn Frame.capture(edit self, window: Window, lamp: Lamp?, edit began_at: Duration?) -> Duration {
   claim if succeeds {
     @window == window
       and last Camera.capture(_, lit, pixels) returned :captured(exposure)
@@ -87,10 +96,13 @@ fn Frame.capture(edit self, window: Window, lamp: Lamp?) -> Duration {
       and result == exposure.time
   }
 
+  claim if succeeds { keeps_first_time(old began_at, began_at) }
+
   for _ in 0..max_attempts {
     @window = none
     :captured(exposure) = Camera.capture(window, lamp, edit @pixels) else fail CameraFault.no_frame
     @window = exposure.window
+    if began_at is none { began_at = exposure.time }
     if exposure.window == window { return exposure.time }
   }
 
@@ -105,6 +117,10 @@ pub spec fn first_frame_time() -> Duration? {
 
 pub spec fn last_frame_was_at(time: Duration) -> Bool {
   last Camera.capture returned :captured(exposure) and exposure.time == time
+}
+
+spec fn keeps_first_time(before: Duration?, after: Duration?) -> Bool {
+  first_frame_time() is some(time) and after == (before else time)
 }
 
 pub fn Pair.has(self, x: Int, y: Int) -> Bool { 0 <= x < @window.columns and 0 <= y < @window.rows }

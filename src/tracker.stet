@@ -2,7 +2,7 @@
 
 import ../camera { Sensor }
 import ./cornea { Cornea }
-import ./frames { Frames, Pair }
+import ./frames { Frames, Pair, first_frame_time, last_frame_was_at }
 import ./lamps { Lamps, Outcome }
 import ./peaks { Leads }
 import ./point { Point }
@@ -35,6 +35,9 @@ pub fn Tracker.new(sensor: Sensor) -> Tracker {
 
 pub fn Tracker.sample(edit self) -> Sample {
   claim if succeeds and result.sight is :offset(_) { last_pair_showed_eye() }
+  claim if succeeds {
+    @frames.began_at == first_frame_time() and last_frame_was_at(@frames.time)
+  }
 
   // The sample is what `follow` made of that last pair.
   claim if succeeds {
@@ -43,6 +46,7 @@ pub fn Tracker.sample(edit self) -> Sample {
       and identical(result, Sample { time: view.time, sight })
   }
 
+  @frames.begin_sample()
   if @seen_at is none and @search.next_lead(edit @frames, @sensor) is some(lead) {
     @aim = lead
     @lamps.restart(@search.lighting)
