@@ -12,7 +12,7 @@
 1. Frames from different window positions are never subtracted from each other.
 2. A blink is reported as a gap, and never moves the pointer.
 3. Every requested window lies wholly within the sensor.
-4. The driver holds only two windows of pixels.
+4. The driver holds only two windows of pixels, and never has a third, even for a moment.
 5. There's no pointer until a calibration has succeeded, and it never leaves the screen.
 6. An eye that comes back into view is found again, wherever it is on the sensor.
 7. No position is made from any sample that was taken before a pause.
