@@ -28,7 +28,7 @@
 - A sensor that's more than 768 pixels wide or high is searched in tiles of that size, one for each poll.
 - Glare is anything in the window that nearly saturates, other than lone hot pixels and one spot for each lamp, of up to 5 pixels across. The switch leaves no gap, and the rested lamp is tried every 250 ms.
 - Fainter glare that hides the pupil is a `blink` at first. Each lamp is tried alone once the eye is lost, or once the pupil has vanished three times with no blink or steady second between. A rested lamp is trusted again after a second in which it never hides the pupil.
-- Faint glare on the rim of a pupil under 20 pixels across can, rarely, shift it by about a pixel, which is some 70 on the screen, with no gap.
+- The error from faint glare on a small pupil's rim, which README.md gives, is an accepted limit. The locator isn't to be sharpened for it.
 - If a calibration begins with one lamp, and the two have never been seen together, the other lamp alone gives a `glare` gap. A new calibration can begin with either.
 - A frame from a window that wasn't asked for is read again. The fourth in a row is a fault, and so is a clock that stands still for 1,000 pairs of frames.
 - The dots start in the middle, and go clockwise from the top left, a tenth of the screen in from its edges.

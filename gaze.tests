@@ -352,6 +352,26 @@ test "faint glare that hides the pupil only at times doesn't keep an open eye in
   for _ in 0..130 { expect distance(driver.poll(), target) <= tolerance }
 }
 
+test "faint glare or a resting lid on a small pupil's rim does no more than README.md says" {
+  set_time_limit(120s)
+  glare = Glare { offset: Point(13.4, -6.9), radius: -1.1 }
+  (scene, limit) = each(
+    (Scene { pupil_radius: 8.8, gaze: Point(0.42, 0.72), off_axis_glare: glare }, 70.0),
+    (Scene { pupil_radius: 8.8, gaze: Point(0.268, 0.156), lid: 0.263 }, 50.0),
+  )
+
+  Sitter.set_scene(Scene { pupil_radius: scene.pupil_radius })
+  var driver = Driver(screen)
+  driver.calibrate(look_at)
+  Sitter.set_scene(Scene { ..Sitter.scene(), gaze: scene.gaze })
+  driver.expect_positions(150)
+  before = driver.pointer else panic("no pointer")
+
+  Sitter.set_scene(scene)
+  readings = List.filled_by(500, _ => driver.poll()).filter(reading => reading is :position(_))
+  expect not readings.is_empty() and readings.all(reading => distance(reading, before) <= limit)
+}
+
 test "a gaze beyond the screen stops at its edge" {
   var driver = calibrated_driver()
   look_at(Position { x: 2100, y: -100 })
