@@ -1,12 +1,8 @@
 # Notes
 
 ## Open questions
-- **What is there to switch to, with only two lamps?** We take it that the glaring lamp is rested, and the other lamp's frame is paired with an unlit one. If both glare, that's a gap.
-- **How can a driver that holds two windows use a full frame?** We take it that the camera can skip pixels, as most sensors can. A full frame is still slow, but arrives thinned out to fit one window's buffer.
 - **Does a wait count as a pause if a calibration ends it, and not a poll?** We take it that it does: more than 100 ms before a dot's first frame drops the samples from before. Otherwise a calibration that gave up within twelve samples would let the next poll report an old look.
 - **Should a pause also forget the spacing of the two lamps' reflections?** It's an average over earlier samples, but says nothing of where the eye looked. We keep it, as part of the calibration. Without it, one lamp's glare after a pause could be a lasting gap.
-- **Is a lid that rests on the pupil's rim a blink?** We take it that it isn't. A sliver that stays can shift the smallest pupil's pointer by about 50 pixels of 1920. Refusing it would leave a sitter with low lids more gaps.
-- **Should a calibration be checked on fresh dots?** It's only compared with the nine looks that made it, and it bends toward a stray one. A steady look 100 pixels beside a corner dot passes, and leaves the pointer about 85 off there. More dots would catch that, and take longer.
 
 ## Rules that must always hold
 1. Frames from different window positions are never subtracted from each other.
@@ -20,12 +16,14 @@
 
 ## Other rules that a user would notice
 - A position is the mean of four samples. The four before a gap and the four after it are dropped, and the gap is reported until twelve in a row have seen the eye.
-- A lid that covers more than a sliver of the pupil is a gap, even if it stays there.
+- A lid that covers more than a sliver of the pupil is a gap, even if it stays there. A sliver that rests on the pupil's rim isn't a blink.
 - A reflection that reaches the sensor's edge isn't used. Without the other lamp's, that's a gap.
 - A pupil has to be evenly lit, so that the halo of a spot of glare isn't taken for one.
 - For 400 ms, a missing eye is a `blink`, unless glare is seen, and the window waits in place. After that it's `lost`, and the driver searches. A new driver starts as `lost`. After a camera's fault or a pause, an open eye is `lost` until twelve samples in a row have seen it.
 - A pause runs to a poll's very first frame, even one from the wrong window, and exactly 100 ms isn't one. Time between one poll's frames never is. A pause keeps the calibration and starts no search, and a shut eye or glare after it has its usual reason.
+- A full frame is slow, and arrives thinned out to fit one window's buffer, since the camera can skip pixels.
 - A sensor that's more than 768 pixels wide or high is searched in tiles of that size, one for each poll.
+- A glaring lamp is rested, and the other lamp's frame is paired with an unlit one. If both glare, that's a gap.
 - Glare is anything in the window that nearly saturates, other than lone hot pixels and one spot for each lamp, of up to 5 pixels across. The switch leaves no gap, and the rested lamp is tried every 250 ms.
 - Fainter glare that hides the pupil is a `blink` at first. Each lamp is tried alone once the eye is lost, or once the pupil has vanished three times with no blink or steady second between. A rested lamp is trusted again after a second in which it never hides the pupil.
 - The error from faint glare on a small pupil's rim, which README.md gives, is an accepted limit. The locator isn't to be sharpened for it.
@@ -34,4 +32,5 @@
 - The dots start in the middle, and go clockwise from the top left, a tenth of the screen in from its edges.
 - Each dot ignores the eye for 500 ms, and then needs 100 steady samples, away from the dot before, within `patience` (10 s by default). A blink only pauses the count.
 - A calibration that misses any of its dots by more than 2% of the screen is refused. It lasts as long as the driver, and isn't saved.
+- A calibration has nine dots, and no fresh ones to check it. So it bends toward a stray look: one that's 100 pixels beside a corner dot passes, and leaves the pointer about 85 off there.
 - A gaze beyond the screen puts the pointer at its edge, until the eye has turned too far to be seen.
