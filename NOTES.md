@@ -1,8 +1,7 @@
 # Notes
 
 ## Open questions
-- **Does a wait count as a pause if a calibration ends it, and not a poll?** We take it that it does: more than 100 ms before a dot's first frame drops the samples from before. Otherwise a calibration that gave up within twelve samples would let the next poll report an old look.
-- **Should a pause also forget the spacing of the two lamps' reflections?** It's an average over earlier samples, but says nothing of where the eye looked. We keep it, as part of the calibration. Without it, one lamp's glare after a pause could be a lasting gap.
+- **Should a position that's thrown off by a small pupil count as looking away?** The ticket ends the wait at one position over 50 pixels off, and README.md accepts errors of up to 70. We follow the ticket, since a position is all that's known of a look. So if such an error begins just after a choice, and a target with another number has taken its place, that one can be chosen too.
 
 ## Rules that must always hold
 1. Frames from different window positions are never subtracted from each other.
@@ -13,6 +12,9 @@
 6. An eye that comes back into view is found again, wherever it is on the sensor.
 7. No position is made from any sample that was taken before a pause.
 8. A pause, like a blink, never moves the pointer.
+9. A target is chosen only once positions on it have gathered its whole dwell time, with no break but blinks. A blink never chooses, or adds time.
+10. One look makes at most one choice, even if the targets change under it.
+11. Targets and choices never change a reading, or the pointer.
 
 ## Other rules that a user would notice
 - A position is the mean of four samples. The four before a gap and the four after it are dropped, and the gap is reported until twelve in a row have seen the eye.
@@ -21,6 +23,8 @@
 - A pupil has to be evenly lit, so that the halo of a spot of glare isn't taken for one.
 - For 400 ms, a missing eye is a `blink`, unless glare is seen, and the window waits in place. After that it's `lost`, and the driver searches. A new driver starts as `lost`. After a camera's fault or a pause, an open eye is `lost` until twelve samples in a row have seen it.
 - A pause runs to a poll's very first frame, even one from the wrong window, and exactly 100 ms isn't one. Time between one poll's frames never is. A pause keeps the calibration and starts no search, and a shut eye or glare after it has its usual reason.
+- A wait of more than 100 ms before a calibration dot's first frame is a pause too.
+- The learned spacing of the two lamps' reflections is part of the calibration, and outlasts a pause.
 - A full frame is slow, and arrives thinned out to fit one window's buffer, since the camera can skip pixels.
 - A sensor that's more than 768 pixels wide or high is searched in tiles of that size, one for each poll.
 - A glaring lamp is rested, and the other lamp's frame is paired with an unlit one. If both glare, that's a gap.
@@ -34,3 +38,10 @@
 - A calibration that misses any of its dots by more than 2% of the screen is refused. It lasts as long as the driver, and isn't saved.
 - A calibration has nine dots, and no fresh ones to check it. So it bends toward a stray look: one that's 100 pixels beside a corner dot passes, and leaves the pointer about 85 off there.
 - A gaze beyond the screen puts the pointer at its edge, until the eye has turned too far to be seen.
+- A list of targets is refused, and changes nothing, if a number repeats, a width or height is below 1, or a dwell time is outside 100 ms to 10 s. The refusal names the first target at fault. A list can be any length, and a rectangle can be anywhere.
+- A position is on the target whose nearest pixel on the screen is closest, if that's at most 30 pixels away. A tie goes to the one listed later.
+- Distances to a target, or from a choice, go by the pixel that the pointer would have reached if the screen had no edge.
+- A poll's time is that of its last frame. A dwell begins at zero, and each position that directly follows another on its target adds the time between them, up to 100 ms. The poll that reaches the dwell time chooses, and ends the dwell.
+- A `blink` gap holds a dwell, and the position after it adds nothing. Any other gap, a fault, a pause, any calibration, or a position that's off the target cancels it.
+- A new list cancels a dwell at once, unless it has the very same target.
+- After a choice, no dwell begins until one position is more than 50 pixels from the choosing one, and isn't on a target with the chosen number. That position may begin one. Nothing else ends the wait.
