@@ -44,6 +44,12 @@ pub unique type Driver {
   filter: BlinkFilter = BlinkFilter(),
   calibration: Calibration? = none,
   pub readonly pointer: Position? = none,  // The latest position that `poll` returned.
+
+  // The pixel that the pointer would have reached, if the screen had no edge.
+  internal readonly reached: Position? = none,
+
+  // Whether a pause came just before the latest sample. Its gap may have any reason.
+  internal readonly was_paused: Bool = false,
 }
   claim if @pointer is some(pointer) {
     @calibration is not none and 0 <= pointer.x < @screen.width and 0 <= pointer.y < @screen.height
@@ -106,12 +112,17 @@ pub fn Driver.poll(edit self) -> Reading fails CameraFault uses Camera {
     :gap(gap) => :gap(gap)
     :offset(offset) => {
       fitted = @calibration else return :uncalibrated
-      position = screens.position_at(@screen, fitted.place_for(offset))
+      place = fitted.place_for(offset)
+      position = screens.position_at(@screen, place)
       @pointer = position
+      @reached = screens.unbounded_position_at(@screen, place)
       :position(position)
     }
   }
 }
+
+// The time of the latest sample's last frame, by the camera's clock.
+internal fn Driver.time(self) -> Duration { @tracker.frames.time }
 
 // Has `show` draw each of nine dots in turn, and waits up to `patience` for the eye to rest on it.
 // If it fails, any earlier calibration stays in use.
@@ -175,7 +186,8 @@ fn Driver.next_sample(edit self, after_caller: Bool) -> Sample {
 
   // The eye may be looking somewhere else after a pause.
   began_at = @tracker.frames.began_at else panic("a sample has no frames")
-  if after_caller and began_at - left_off > longest_wait { _ = @filter.pass(:gap(:lost)) }
+  @was_paused = after_caller and began_at - left_off > longest_wait
+  if @was_paused { _ = @filter.pass(:gap(:lost)) }
 
   Sample { ..sample, sight: @filter.pass(sample.sight) }
 }

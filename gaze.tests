@@ -376,6 +376,9 @@ test "a gaze beyond the screen stops at its edge" {
   var driver = calibrated_driver()
   look_at(Position { x: 2100, y: -100 })
   expect driver.settle() == :position(Position { x: 1919, y: 0 })
+
+  reached = driver.reached else panic("no position")
+  expect distance(:position(reached), Position { x: 2100, y: -100 }) <= tolerance
 }
 
 test "a camera's fault leaves the pointer, and the driver carries on afterward" {
@@ -513,6 +516,16 @@ test "a shut eye or glare keeps its reason after a pause" with Camera, Pace = Pa
   Sitter.set_scene(Scene {})
   driver.expect_lost(11)
   driver.expect_positions(1)
+}
+
+test "the driver notes a poll's time, and a pause that a blink hides" with Camera, Pace = Pacer {} {
+  var driver = calibrated_driver()
+  Sitter.set_scene(Scene { lid: 1.0 })
+  for wait in [0ms, 150ms, 50ms] {
+    Pace.wait(wait)
+    expect driver.poll() == :gap(:blink) and driver.was_paused == (wait == 150ms)
+    expect driver.time() == Pace.times().last()
+  }
 }
 
 test "a pause is a gap before a calibration too, and right after one" with Camera, Pace = Pacer {} {

@@ -11,9 +11,13 @@ pub data Position { x: Int, y: Int }
 pub fn position_at(screen: Screen, place: Point) -> Position {
   claim 0 <= result.x < screen.width and 0 <= result.y < screen.height
 
+  Position { x, y } = unbounded_position_at(screen, place)
+  Position { x: x.clamp(0, screen.width - 1), y: y.clamp(0, screen.height - 1) }
+}
+
+// The pixel that a place would be at, if the screen had no edge.
+pub fn unbounded_position_at(screen: Screen, place: Point) -> Position {
   Position { x: pixel_at(place.x, screen.width), y: pixel_at(place.y, screen.height) }
 }
 
-fn pixel_at(share: F64, side: ScreenSide) -> Int {
-  (share * F64(side)).round().to_int_clamped(0, side - 1)
-}
+fn pixel_at(share: F64, side: ScreenSide) -> Int { (share * F64(side)).round().to_int_clamped() }
