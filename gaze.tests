@@ -202,7 +202,7 @@ test "a steady look beside one dot fails the calibration, and there's still no p
   expect driver.settle() is :uncalibrated and driver.pointer is none
 }
 
-type DisplayClosed {}
+pub data DisplayClosed {}
 
 test "a calibration passes on a failure of the camera or of the display" {
   var driver = calibrated_driver()
@@ -400,7 +400,7 @@ test "a camera's fault in the middle of a blink doesn't make the eye lost" {
 }
 
 // Lets time pass on the camera's clock, other than by reading frames.
-port Pace {
+pub port Pace {
   wait(length: Duration)
 
   // From now on, each frame takes this much longer.
@@ -411,15 +411,17 @@ port Pace {
 }
 
 // `added` is how far its clock is ahead of the simulator's.
-type Pacer { added: Duration = 0s, delay: Duration = 0s, times: List<Duration> = [] }
+pub type Pacer { added: Duration = 0s, delay: Duration = 0s, times: List<Duration> = [] }
 
-Pacer is Pace {
+pub fn Pacer.new() -> Pacer { Pacer {} }
+
+pub Pacer is Pace {
   fn wait(edit self, length: Duration) { @added += length }
   fn slow_by(edit self, delay: Duration) { @delay = delay }
   fn times(self) -> List<Duration> { @times }
 }
 
-Pacer is Camera {
+pub Pacer is Camera {
   forward sensor
 
   fn capture(edit self, window: Window, lamp: Lamp?, edit pixels: Pixels) -> Camera.capture {
@@ -432,13 +434,13 @@ Pacer is Camera {
 }
 
 // How long the simulator takes to read a close-up.
-const frame_time = 2001us
+pub const frame_time = 2001us
 
 const upper_left = Position { x: 480, y: 270 }
 const lower_right = Position { x: 1440, y: 810 }
 
 // A calibrated driver that has just polled a steady eye 150 times.
-fn steady_driver() -> Driver {
+pub fn steady_driver() -> Driver {
   var driver = calibrated_driver()
   driver.expect_positions(150)
   driver
