@@ -60,6 +60,10 @@ fn Chooser.positions_to_choose_with(edit self, before_each_poll: fn(edit Chooser
   panic("nothing was chosen")
 }
 
+fn Chooser.choices(edit self, polls: Size) -> List<Int> {
+  List.filled_by(polls, _ => @poll()).filter_map(report => report.chosen)
+}
+
 fn Chooser.expect_no_dwell(edit self, polls: Size) {
   for _ in 0..polls { expect @poll().chosen is none and @dwell() is none }
 }
@@ -176,4 +180,169 @@ test "at 60 ms a frame, the 7th position chooses" with Camera, Pace = Pacer() {
   Pace.slow_by(60ms - frame_time)
   look_at(at_first_target)
   expect chooser.positions_to_choose() == 7
+}
+
+test "a target that appears under the gaze isn't chosen until the sitter has looked away" {
+  set_time_limit(120s)
+  var chooser = dwelling_chooser()
+  _ = chooser.positions_to_choose()
+  chooser.set_targets([])
+  chooser.expect_no_dwell(100)
+  chooser.set_targets([Target { ..first_target, number: 9 }])
+  chooser.expect_no_dwell(1000)
+
+  look_at(at_middle)
+  chooser.expect_no_dwell(50)
+  look_at(at_first_target)
+  expect chooser.choices(400) == [9]
+}
+
+test "no fault or calibration ends the wait after a choice" {
+  var chooser = dwelling_chooser()
+  _ = chooser.positions_to_choose()
+  Camera.capture.answer_next(:failed)
+  expect chooser.poll() fails :no_frame
+  chooser.expect_no_dwell(20)
+  expect chooser.calibrate(_ => {}, patience: 0s) fails CalibrationFailure.no_steady_look(_)
+  chooser.expect_no_dwell(20)
+}
+
+test "the same list before every poll keeps a dwell" {
+  var chooser = steady_chooser()
+  look_at(at_first_target)
+  expect chooser.positions_to_choose_with(polled => polled.set_targets([
+    first_target,
+    second_target,
+  ])) == 151
+}
+
+test "a refused list changes nothing" {
+  var chooser = dwelling_chooser()
+  seven = Target { ..second_target, number: 7 }
+  expect chooser.set_targets([seven, seven]) fails :repeated_number(7)
+  expect chooser.set_targets([Target { ..seven, width: 0 }]) fails :too_small(7)
+  for dwell_time in [99ms, 10_001ms] {
+    expect chooser.set_targets([Target { ..seven, dwell_time }]) fails :dwell_time_out_of_range(7)
+  }
+
+  expect chooser.positions_to_choose() == 151 - 100
+}
+
+test "a new list keeps a dwell only if its target is unchanged" {
+  var chooser = dwelling_chooser()
+  chooser.set_targets([Target { ..second_target, number: 3 }, first_target])
+  expect chooser.dwell()?.gathered == 396_198us
+
+  chooser.set_targets([
+    each(
+      Target { ..first_target, number: 4 },
+      Target { ..first_target, height: 101 },
+      Target { ..first_target, dwell_time: 601ms },
+    ),
+  ])
+  expect chooser.dwell() is none
+
+  // The dwell doesn't come back with its target, even before the next poll.
+  chooser.set_targets([first_target])
+  expect chooser.positions_to_choose() == 151
+}
+
+test "a target that moves by a pixel starts its dwell again" {
+  var chooser = dwelling_chooser()
+  chooser.set_targets([Target { ..first_target, left: 381 }, second_target])
+  expect chooser.positions_to_choose() == 151
+}
+
+test "the shortest and longest dwell times choose at the 26th and 2,500th positions" {
+  set_time_limit(120s)
+  (dwell_time, positions) = each((100ms, 26), (10s, 2500))
+  var chooser = steady_chooser([Target { ..first_target, dwell_time }, second_target])
+  look_at(at_first_target)
+  expect chooser.positions_to_choose() == positions
+}
+
+const edge_target = Target { number: 1, left: 1820, top: 490, width: 100, height: 100 }
+
+test "a look well past the screen doesn't choose a target at its edge" {
+  set_time_limit(120s)
+  var chooser = steady_chooser([edge_target])
+  look_at(Point(1.1, 0.5))
+  expect chooser.choices(500).is_empty()
+  expect chooser.driver.pointer is some(pointer) and pointer.x == 1919 and 490 <= pointer.y < 590
+
+  look_at(Point(0.98, 0.5))
+  expect chooser.choices(200) == [1]
+
+  // It's a look away too, though the pointer moves less than 50 pixels.
+  look_at(Point(1.1, 0.5))
+  expect chooser.choices(50).is_empty()
+  look_at(Point(0.98, 0.5))
+  expect chooser.choices(200) == [1]
+}
+
+test "no look chooses a target that's just off the screen" {
+  var chooser = steady_chooser([Target { ..edge_target, left: 1920 }])
+  look_at(Point(each(0.98, 1.0, 1.03, 1.1), 0.5))
+  chooser.expect_no_dwell(200)
+}
+
+const whole_screen = Target {
+  number: 1,
+  left: 0,
+  top: 0,
+  width: 1920,
+  height: 1080,
+  dwell_time: 100ms,
+}
+
+test "no dwell begins before a calibration, or during one" {
+  set_time_limit(120s)
+  var chooser = Chooser(screen)
+  chooser.set_targets([whole_screen])
+  chooser.expect_no_dwell(200)
+  expect chooser.poll().reading is :uncalibrated
+
+  chooser.calibrate(dot => look_at(Point(F64(dot.x) / 1920.0, F64(dot.y) / 1080.0)))
+  expect chooser.dwell() is none
+  expect chooser.positions_to_choose() == 26
+}
+
+// Takes a sitter through glances, a blink, glare and a pause, and has `poll` called all the while.
+fn act_out(poll: fn()) {
+  for gaze in [at_first_target, Point(1.1, 0.5), Point(0.75, 0.75)] {
+    look_at(gaze)
+    for _ in 0..40 { poll() }
+    Sitter.blink(100ms)
+    for _ in 0..40 { poll() }
+    Sitter.set_scene(Scene { gaze, on_axis_glare: Glare {} })
+    Pace.wait(200ms)
+    for _ in 0..20 { poll() }
+  }
+}
+
+test "a chooser gives a plain driver's readings and pointer, at its last frames' times" {
+  set_time_limit(120s)
+  var plain = List<(Reading, Position?, Duration?)>(), reported = copy plain, choices = List<Int>()
+  with Camera, Sitter = Simulator(), Camera, Pace = Pacer() {
+    var driver = steady_driver()
+    act_out(() => {
+      reading = driver.poll()
+      plain.push((reading, driver.pointer, Pace.times().last()))
+    })
+  }
+
+  with Camera, Sitter = Simulator(), Camera, Pace = Pacer() {
+    var chooser = steady_chooser([first_target, second_target].map(target => Target {
+      ..target,
+      dwell_time: 100ms,
+    }))
+
+    act_out(() => {
+      report = chooser.poll()
+      reported.push((report.reading, chooser.driver.pointer, report.time))
+      if report.chosen is some(number) { choices.push(number) }
+    })
+  }
+
+  expect reported == plain and choices == [1, 2]
 }
