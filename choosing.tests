@@ -1,3 +1,4 @@
+import bytes
 import ./gaze { DisplayClosed, Pace, Pacer, frame_time, steady_driver }
 import ./simulator { Glare, Point, Scene, Simulator, Sitter }
 
@@ -345,4 +346,10 @@ test "a chooser gives a plain driver's readings and pointer, at its last frames'
   }
 
   expect reported == plain and choices == [1, 2]
+}
+
+test "a chooser with no targets has room for little but its driver" {
+  chooser = steady_chooser([])
+  size = bytes.memory_size(chooser) else panic("a chooser can't be measured")
+  expect size < 2 * 96 * 96 + 96 * 96 / 3
 }

@@ -1,7 +1,9 @@
 // Exports each of the driver's calls, so that test/two_windows.sh can read how much memory they
-// take. A new `pub` method of Driver belongs here too.
+// take. A new `pub` method of Driver or Chooser belongs here too. `set_targets` is left out, since
+// it allocates for its list, and has nothing to do with frames.
 
 import ../../camera { Camera, Exposure, Lamp, Pixels, Sensor, Window }
+import ../../choosing { Chooser, Report }
 import ../../gaze { CalibrationFailure, CameraFault, Driver, Position, Reading, Screen }
 
 // The compiler can't know what a host answers, so it has to keep every path through the driver.
@@ -38,5 +40,20 @@ export fn calibrate(edit driver: Driver, patience: Duration) waits
     fails CalibrationFailure | CameraFault | NotShown {
   with Camera = HostCamera {} {
     driver.calibrate(dot => if not Host.show(dot) { fail NotShown.not_shown }, patience)
+  }
+}
+
+export fn new_chooser(screen: Screen) -> Chooser {
+  with Camera = HostCamera {} { Chooser(screen) }
+}
+
+export fn poll_chooser(edit chooser: Chooser) waits -> Report fails CameraFault {
+  with Camera = HostCamera {} { chooser.poll() }
+}
+
+export fn calibrate_chooser(edit chooser: Chooser, patience: Duration) waits
+    fails CalibrationFailure | CameraFault | NotShown {
+  with Camera = HostCamera {} {
+    chooser.calibrate(dot => if not Host.show(dot) { fail NotShown.not_shown }, patience)
   }
 }
