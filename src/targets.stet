@@ -32,8 +32,15 @@ pub BadTarget is Shown {
 }
 
 pub fn validate(targets: [Target]) fails BadTarget {
+  claim succeeds == is_acceptable(targets)
+
   var numbers = Set<Int>()
-  for target in targets {
+  for at, target in targets {
+    invariant is_acceptable(targets[..at])
+    invariant every number: Int {
+      numbers.has(number) == any i in 0..at { targets[i].number == number }
+    }
+
     if numbers.has(target.number) { fail :repeated_number(target.number) }
     if target.width < 1 or target.height < 1 { fail :too_small(target.number) }
     if not (shortest_dwell <= target.dwell_time <= longest_dwell) {
@@ -44,18 +51,53 @@ pub fn validate(targets: [Target]) fails BadTarget {
   }
 }
 
+pub spec fn is_acceptable(targets: [Target]) -> Bool {
+  every i in 0..targets.size {
+    targets[i].width >= 1
+      and targets[i].height >= 1
+      and 100ms <= targets[i].dwell_time <= 10s
+      and every j in 0..i { targets[j].number != targets[i].number }
+  }
+}
+
 // The nearest target that's within reach of a pixel, which may be beyond the screen. Of several
 // that are as near, it's the last.
 pub fn target_at(targets: [Target], screen: Screen, pixel: Position) -> Target? {
-  var nearest: Target? = none, least = reach * reach
-  for target in targets {
-    across = distance_to_span(pixel.x, target.left, target.width, screen.width) else continue
-    down = distance_to_span(pixel.y, target.top, target.height, screen.height) else continue
-    squared = across * across + down * down
-    if squared <= least { (nearest, least) = (target, squared) }
+  claim (result is none) == targets.all(target => squared_distance(target, screen, pixel) is none)
+  claim if result is some(found) {
+    any i in 0..targets.size {
+      targets[i] == found and is_last_nearest(targets, i, screen, pixel)
+    }
+  }
+
+  var nearest: Target? = none, least = Int.max_value()
+  spec var place = 0
+  for at, target in targets {
+    invariant if nearest is some(found) {
+      0 <= place < at
+        and targets[place] == found
+        and squared_distance(found, screen, pixel) == least
+        and is_last_nearest(targets[..at], place, screen, pixel)
+    } else {
+      least > 900 and every i in 0..at { squared_distance(targets[i], screen, pixel) is none }
+    }
+
+    if target.squared_distance_to(screen, pixel) is some(squared) and squared <= least {
+      (nearest, least) = (target, squared)
+      spec place = at
+    }
   }
 
   nearest
+}
+
+fn Target.squared_distance_to(self, screen: Screen, pixel: Position) -> Int? {
+  claim result == squared_distance(self, screen, pixel)
+
+  across = try distance_to_span(pixel.x, @left, @width, screen.width)
+  down = try distance_to_span(pixel.y, @top, @height, screen.height)
+  squared = across * across + down * down
+  if squared <= reach * reach { squared } else { none }
 }
 
 // Along one axis, how far `at` is from the part of a span that's on the screen. It's none if no
@@ -65,4 +107,26 @@ fn distance_to_span(at: Int, start: Int, length: Int, side: Int) -> Int? {
   last = min(i128(start) + length, side) - 1
   distance = max(max(first - at, at - last), 0)
   if first <= last and distance <= reach { Int(distance) } else { none }
+}
+
+// The square of the distance to a target's nearest pixel on the screen, if that's within 30.
+spec fn squared_distance(target: Target, screen: Screen, pixel: Position) -> Int? {
+  (left, right) = (max(target.left, 0), min(target.left + target.width, screen.width) - 1)
+  (top, bottom) = (max(target.top, 0), min(target.top + target.height, screen.height) - 1)
+  if left > right or top > bottom { return none }
+
+  across = pixel.x - max(left, min(pixel.x, right))
+  down = pixel.y - max(top, min(pixel.y, bottom))
+  if across * across + down * down <= 30 * 30 { across * across + down * down } else { none }
+}
+
+// Whether a target is within reach, none is nearer, and no later one is as near.
+spec fn is_last_nearest(targets: [Target], at: Int, screen: Screen, pixel: Position) -> Bool {
+  0 <= at < targets.size
+    and squared_distance(targets[at], screen, pixel) is some(least)
+    and every i in 0..targets.size {
+      if squared_distance(targets[i], screen, pixel) is some(other) {
+        other > least or (other == least and i <= at)
+      }
+    }
 }
