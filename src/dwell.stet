@@ -26,12 +26,75 @@ pub type DwellTimer {
   pub readonly dwell: Dwell? = none,
   previous: Duration? = none,
   awaited: Choice? = none,
+  latest_choice: ProofOnly<Choice?> = proof_only(none),
+  since_choice: ProofOnly<List<Event>> = proof_only([]),
 }
+  claim if @dwell is some(dwell) {
+    @awaited is none
+      and dwell.gathered < dwell.target.dwell_time
+      and dwell.gathered.micros() <= micros_on(dwell.target, @since_choice)
+      and if @previous is some(time) {
+        @since_choice.last() is some(:look(look))
+          and look.target == dwell.target
+          and look.time == time
+      }
+  }
+  claim if @latest_choice is some(choice) {
+    @awaited == choice or (@awaited is none and @since_choice.any(event => leaves(choice, event)))
+  }
 
 pub fn DwellTimer.new() -> DwellTimer { DwellTimer {} }
 
 // Takes the next event, and returns the number of the target that it chooses, if any.
 pub fn DwellTimer.note(edit self, event: Event) -> Int? {
+  spec events = old @since_choice + [event]
+
+  // Only a position chooses, and only once its target has had its whole dwell time.
+  claim if result is some(number) {
+    event is :look(look)
+      and look.target is some(target)
+      and target.number == number
+      and micros_on(target, events) >= target.dwell_time.micros()
+  }
+
+  // Between any two choices, the sitter has looked away from the first.
+  claim if result is not none and old @latest_choice is some(choice) {
+    events.any(earlier => leaves(choice, earlier))
+  }
+
+  claim if result is some(number) and event is :look(look) {
+    @latest_choice == Choice { number, pixel: look.pixel } and @since_choice.size == 0
+  } else {
+    @latest_choice == old @latest_choice and @since_choice == events
+  }
+
+  // The rest says exactly what each event does, so a look that has earned a choice gets it.
+  spec is_waiting = old @awaited is some(choice) and not leaves(choice, event)
+
+  claim @previous == if event is :look(look) { look.time } else { none }
+  claim if result is none {
+    @awaited == if is_waiting { old @awaited } else { none }
+  } else {
+    @awaited == @latest_choice
+  }
+
+  claim if event is :look(look) and look.target is some(target) and not is_waiting {
+    gathered = if old @dwell is some(dwell) and dwell.target == target {
+      dwell.gathered + if old @previous is some(time) { min(look.time - time, 100ms) } else { 0s }
+    } else {
+      0s
+    }
+
+    if gathered >= target.dwell_time {
+      result == target.number and @dwell is none
+    } else {
+      result is none and @dwell == Dwell { target, gathered }
+    }
+  } else {
+    result is none and @dwell == if event is :blink { old @dwell } else { none }
+  }
+
+  @since_choice = proof_only(@since_choice + [event])
   previous = @previous.take()
   if event is :interruption { @dwell = none }
   :look(look) = event else return none
@@ -46,6 +109,8 @@ pub fn DwellTimer.note(edit self, event: Event) -> Int? {
 
   @dwell = none
   @awaited = Choice { number: dwell.target.number, pixel: look.pixel }
+  @latest_choice = proof_only(@awaited)
+  @since_choice = proof_only([])
   dwell.target.number
 }
 
@@ -61,6 +126,8 @@ fn continued(dwell: Dwell?, previous: Duration?, look: Look) -> Dwell? {
 }
 
 fn is_away_from(choice: Choice, look: Look) -> Bool {
+  claim result == leaves(choice, :look(look))
+
   if look.target?.number == choice.number { return false }
 
   // A pixel may be any distance beyond the screen, so only a short distance is squared.
@@ -68,4 +135,33 @@ fn is_away_from(choice: Choice, look: Look) -> Bool {
   down = i128(look.pixel.y) - choice.pixel.y
   max(across.abs(), down.abs()) > look_away_distance
     or across * across + down * down > look_away_distance * look_away_distance
+}
+
+// The time between neighboring positions on a target, up to 100 ms each, going back from the last
+// event as far as anything that's neither such a position nor a blink.
+spec fn micros_on(target: Target, events: [Event]) -> Int {
+  claim result >= 0
+
+  last = events.last() else return 0
+  earlier = events[..events.size - 1]
+  match last {
+    :blink => micros_on(target, earlier)
+    :look(look) if look.target == target => {
+      step = if earlier.last() is some(:look(before)) and before.target == target {
+        max(0, min(look.time.micros() - before.time.micros(), 100_000))
+      } else {
+        0
+      }
+
+      micros_on(target, earlier) + step
+    }
+    else => 0
+  }
+}
+
+// Whether an event is a position that's over 50 pixels from a choice, and not on its number.
+spec fn leaves(choice: Choice, event: Event) -> Bool {
+  :look(look) = event else return false
+  (across, down) = (look.pixel.x - choice.pixel.x, look.pixel.y - choice.pixel.y)
+  across * across + down * down > 50 * 50 and look.target?.number != choice.number
 }
