@@ -3,9 +3,10 @@
 pub module
 
 import ./camera { Camera }
-import ./gaze { CalibrationFailure, CameraFault, Driver, Position, Reading, Screen }
+import ./gaze { CalibrationFailure, CameraFault, Driver, Position, Reading, Screen, follows_pause }
 import ./src/dwell as dwells { DwellTimer, Event, Look }
-import ./src/targets as target_lists { target_at }
+import ./src/frames { last_frame_was_at }
+import ./src/targets as target_lists { is_acceptable, target_at }
 
 pub type BadTarget = target_lists.BadTarget
 pub type Dwell = dwells.Dwell
@@ -21,12 +22,29 @@ pub unique type Chooser {
   targets: List<Target> = [],
   timer: DwellTimer = DwellTimer(),
 }
+  claim is_acceptable(@targets)
+  claim if @timer.dwell is some(dwell) { @targets.has(dwell.target) }
+  claim every method except [set_targets] { @targets == old @targets }
+  claim every method except [poll, calibrate] { identical(@driver, old @driver) }
+
+  // Only a poll chooses, or ends the wait after a choice.
+  claim every method except [poll] {
+    @timer.awaited == old @timer.awaited and @timer.latest_choice == old @timer.latest_choice
+  }
 
 // Call this, `poll` and `calibrate` inside `with Camera = …`, always with the same camera.
 pub fn Chooser.new(screen: Screen) -> Chooser uses Camera { Chooser { driver: Driver(screen) } }
 
 // Replaces the targets. A dwell carries on only if its target is among them, unchanged.
 pub fn Chooser.set_targets(edit self, take targets: List<Target>) fails BadTarget {
+  claim succeeds == is_acceptable(old targets)
+  claim if succeeds { @targets == old targets } else { identical(self, old self) }
+  claim if old @timer.dwell is some(dwell) and not @targets.has(dwell.target) {
+    @timer.dwell is none
+  } else {
+    identical(@timer, old @timer)
+  }
+
   target_lists.validate(targets)
   if @dwell() is some(dwell) and not targets.has(dwell.target) { _ = @timer.note(:interruption) }
   @targets = targets
@@ -37,6 +55,44 @@ pub fn Chooser.dwell(self) -> Dwell? { @timer.dwell }
 
 // Polls the driver, and says whether its reading chooses a target.
 pub fn Chooser.poll(edit self) -> Report fails CameraFault uses Camera {
+  // The reading and the pointer are those of one poll of the driver, whatever the targets are.
+  claim Driver.poll.calls.size == 1
+  claim every Driver.poll(polled) returned reading {
+    succeeds and result.reading == reading and identical(@driver, polled)
+  }
+
+  claim if succeeds { last_frame_was_at(result.time) }
+
+  // The timer hears of each poll once, and it alone chooses.
+  claim DwellTimer.note.calls.size == 1
+  claim every DwellTimer.note(noted, event) returned chosen {
+    identical(@timer, noted)
+      and if succeeds {
+        result.chosen == chosen
+          and if follows_pause(old @driver.time()) {
+            event is :interruption
+          } else if result.reading is :position(_) {
+            @driver.reached is some(pixel)
+              and event == :look(Look {
+                pixel,
+                target: target_at(@targets, @driver.screen, pixel),
+                time: result.time,
+              })
+          } else {
+            event == if result.reading == :gap(:blink) { :blink } else { :interruption }
+          }
+      } else {
+        event is :interruption
+      }
+  }
+
+  // A gap or a fault never chooses, or adds time.
+  claim if fails {
+    @dwell() is none
+  } else if result.reading is not :position(_) {
+    result.chosen is none and (@dwell() is none or @dwell() == (old self).dwell())
+  }
+
   reading = @driver.poll() catch fault {
     _ = @timer.note(:interruption)
     fail fault
@@ -49,6 +105,8 @@ pub fn Chooser.poll(edit self) -> Report fails CameraFault uses Camera {
 // Calibrates the driver, as `Driver.calibrate` does. That cancels a dwell, even if it fails.
 pub fn Chooser.calibrate<E>(edit self, show: fn(Position) fails E, patience: Duration = 10s)
     fails CalibrationFailure | CameraFault | E uses Camera {
+  claim @dwell() is none and @timer.since_choice == old @timer.since_choice + [Event.interruption]
+
   _ = @timer.note(:interruption)
   @driver.calibrate(show, patience)
 }

@@ -96,6 +96,7 @@ pub fn Driver.poll(edit self) -> Reading fails CameraFault uses Camera {
 
   // A pause never moves the pointer.
   claim if follows_pause(old @tracker.frames.time) { @pointer == old @pointer }
+  claim if succeeds { @was_paused == follows_pause(old @tracker.frames.time) }
 
   claim if fails { @filter.since_gap.size == 0 }
 
@@ -106,6 +107,7 @@ pub fn Driver.poll(edit self) -> Reading fails CameraFault uses Camera {
       and @calibration is some(fitted)
       and settled(@filter.since_gap) is some(offset) {
     result == :position(screens.position_at(@screen, fitted.place_for(offset)))
+      and @reached == screens.unbounded_position_at(@screen, fitted.place_for(offset))
   }
 
   match @next_sample(after_caller: true).sight {
@@ -199,6 +201,6 @@ spec fn lies_within(window: Window, sensor: Sensor) -> Bool {
 }
 
 // Whether a call's first frame came more than 100 ms after the frame before it.
-spec fn follows_pause(previous_frame: Duration) -> Bool {
+internal spec fn follows_pause(previous_frame: Duration) -> Bool {
   frames.first_frame_time() is some(time) and time - previous_frame > 100ms
 }

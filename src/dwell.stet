@@ -18,16 +18,16 @@ pub data Look { pixel: Position, target: Target?, time: Duration }
 // An interruption is anything but a blink that comes between two positions.
 pub type Event = look(Look) | blink | interruption
 
-data Choice { number: Int, pixel: Position }
+pub data Choice { number: Int, pixel: Position }
 
 // `previous` is the time of the latest event if that was a position. `awaited` is the latest
 // choice, until the sitter looks away from it.
 pub type DwellTimer {
   pub readonly dwell: Dwell? = none,
   previous: Duration? = none,
-  awaited: Choice? = none,
-  latest_choice: ProofOnly<Choice?> = proof_only(none),
-  since_choice: ProofOnly<List<Event>> = proof_only([]),
+  pub readonly awaited: Choice? = none,
+  pub readonly latest_choice: ProofOnly<Choice?> = proof_only(none),
+  pub readonly since_choice: ProofOnly<List<Event>> = proof_only([]),
 }
   claim if @dwell is some(dwell) {
     @awaited is none
