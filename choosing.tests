@@ -13,6 +13,12 @@ with Camera, Sitter = Simulator()
 
 fn look_at(gaze: Point) { Sitter.set_scene(Scene { gaze }) }
 
+// Unlike `look_at`, this leaves the rest of the scene as it is.
+fn look_at_pixel(pixel: Position) {
+  gaze = Point(F64(pixel.x) / 1920.0, F64(pixel.y) / 1080.0)
+  Sitter.set_scene(Scene { ..Sitter.scene(), gaze })
+}
+
 // A calibrated chooser that has just polled 150 times, with the sitter looking at the middle.
 fn steady_chooser(take targets: List<Target> = [first_target, second_target]) -> Chooser {
   var chooser = Chooser { driver: steady_driver() }
@@ -303,7 +309,7 @@ test "no dwell begins before a calibration, or during one" {
   chooser.expect_no_dwell(200)
   expect chooser.poll().reading is :uncalibrated
 
-  chooser.calibrate(dot => look_at(Point(F64(dot.x) / 1920.0, F64(dot.y) / 1080.0)))
+  chooser.calibrate(look_at_pixel)
   expect chooser.dwell() is none
   expect chooser.positions_to_choose() == 26
 }
@@ -352,4 +358,32 @@ test "a chooser with no targets has room for little but its driver" {
   chooser = steady_chooser([])
   size = bytes.memory_size(chooser) else panic("a chooser can't be measured")
   expect size < 2 * 96 * 96 + 96 * 96 / 3
+}
+
+test "targets as small and close as README.md advises are chosen in turn, in a corner" {
+  set_time_limit(120s)
+  (pupil_radius, glare) = each((14.0, none), (22.0, some(Glare {})))
+  Sitter.set_scene(Scene { pupil_radius })
+  var chooser = Chooser(screen)
+  chooser.calibrate(look_at_pixel)
+  Sitter.set_scene(Scene { ..Sitter.scene(), on_axis_glare: glare })
+
+  var targets = List<Target>()
+  for number, (left, top) in [(1760, 120), (1860, 120), (1860, 20), (1760, 20)] {
+    targets.push(Target { number, left, top, width: 40, height: 40 })
+  }
+
+  chooser.set_targets(targets)
+  for target in targets {
+    look_at_pixel(Position { x: target.left + 20, y: target.top + 20 })
+    expect chooser.choices(200) == [target.number]
+  }
+}
+
+test "a list of thousands of targets is accepted, and the right one is chosen" {
+  var targets = List.filled_by(5000, i => Target { ..second_target, number: 2 + i, left: i % 1000 })
+  targets.insert(2500, first_target)
+  var chooser = steady_chooser(targets)
+  look_at(at_first_target)
+  expect chooser.positions_to_choose() == 151
 }
