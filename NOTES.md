@@ -1,7 +1,7 @@
 # Notes
 
 ## Open questions
-- **Should a position that's thrown off by a small pupil count as looking away?** The ticket ends the wait at one position over 50 pixels off, and README.md accepts errors of up to 70. We follow the ticket, since a position is all that's known of a look. So if such an error begins just after a choice, and a target with another number has taken its place, that one can be chosen too.
+- **Should a position that's thrown off by glare or a lid count as looking away?** The ticket ends the wait at one position over 50 pixels off, and README.md accepts errors of up to 70. We follow the ticket, since a position is all that's known of a look. So if such an error begins just after a choice, and a target with another number has taken its place, that one can be chosen too.
 
 ## Rules that must always hold
 1. Frames from different window positions are never subtracted from each other.
