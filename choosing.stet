@@ -57,6 +57,7 @@ pub fn Chooser.dwell(self) -> Dwell? { @timer.dwell }
 pub fn Chooser.poll(edit self) -> Report fails CameraFault uses Camera {
   // The reading and the pointer are those of one poll of the driver, whatever the targets are.
   claim Driver.poll.calls.size == 1
+  claim before Driver.poll(driver) { identical(driver, old @driver) }
   claim every Driver.poll(polled) returned reading {
     succeeds and result.reading == reading and identical(@driver, polled)
   }
@@ -65,6 +66,7 @@ pub fn Chooser.poll(edit self) -> Report fails CameraFault uses Camera {
 
   // The timer hears of each poll once, and it alone chooses.
   claim DwellTimer.note.calls.size == 1
+  claim before DwellTimer.note(timer, _) { identical(timer, old @timer) }
   claim every DwellTimer.note(noted, event) returned chosen {
     identical(@timer, noted)
       and if succeeds {
