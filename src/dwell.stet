@@ -21,7 +21,8 @@ pub type Event = look(Look) | blink | interruption
 pub data Choice { number: Int, pixel: Position }
 
 // `previous` is the time of the latest event if that was a position. `awaited` is the latest
-// choice, until the sitter looks away from it.
+// choice, until the sitter looks away from it. The last two fields are the history that claims
+// read.
 pub type DwellTimer {
   pub readonly dwell: Dwell? = none,
   previous: Duration? = none,

@@ -36,7 +36,6 @@ pub fn validate(targets: [Target]) fails BadTarget {
 
   var numbers = Set<Int>()
   for at, target in targets {
-    invariant is_acceptable(targets[..at])
     invariant every number: Int {
       numbers.has(number) == any i in 0..at { targets[i].number == number }
     }
