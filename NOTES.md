@@ -1,7 +1,7 @@
 # Notes
 
 ## Open questions
-- **Should a position that's thrown off by glare or a lid count as looking away?** The ticket ends the wait at one position over 50 pixels off, and README.md accepts errors of up to 70. We follow the ticket, since a position is all that's known of a look. So if such an error begins just after a choice, and a target with another number has taken its place, that one can be chosen too.
+- **Where is a choice, once the size has changed?** The ticket doesn't say, and the choosing position's old pixel would make a steady eye seem to have looked away. Rule 10 forbids that, so the choice keeps its place on the glass, and the 50 pixels are those of the current size, like a target's reach.
 
 ## Rules that must always hold
 1. Frames from different window positions are never subtracted from each other.
@@ -13,8 +13,10 @@
 7. No position is made from any sample that was taken before a pause.
 8. A pause, like a blink, never moves the pointer.
 9. A target is chosen only once positions on it have gathered its whole dwell time, with no break but blinks. A blink never chooses, or adds time.
-10. One look makes at most one choice, even if the targets change under it.
+10. One look makes at most one choice, even if the targets or the size change under it.
 11. Targets and choices never change a reading, or the pointer.
+12. Changing the size never loses or alters the calibration.
+13. After a change of size, each poll's reading is the one that a driver made at the new size would give, with the same calibration and the same frames.
 
 ## Other rules that a user would notice
 - A position is the mean of four samples. The four before a gap and the four after it are dropped, and the gap is reported until twelve in a row have seen the eye.
@@ -33,7 +35,7 @@
 - The error from faint glare on a small pupil's rim, which README.md gives, is an accepted limit. The locator isn't to be sharpened for it.
 - If a calibration begins with one lamp, and the two have never been seen together, the other lamp alone gives a `glare` gap. A new calibration can begin with either.
 - A frame from a window that wasn't asked for is read again. The fourth in a row is a fault, and so is a clock that stands still for 1,000 pairs of frames.
-- The dots start in the middle, and go clockwise from the top left, a tenth of the screen in from its edges.
+- The dots start in the middle, and go clockwise from the top left, a tenth of the screen in from its edges, at its current size.
 - Each dot ignores the eye for 500 ms, and then needs 100 steady samples, away from the dot before, within `patience` (10 s by default). A blink only pauses the count.
 - A calibration that misses any of its dots by more than 2% of the screen is refused. It lasts as long as the driver, and isn't saved.
 - A calibration has nine dots, and no fresh ones to check it. So it bends toward a stray look: one that's 100 pixels beside a corner dot passes, and leaves the pointer about 85 off there.
@@ -45,3 +47,8 @@
 - A `blink` gap holds a dwell, and the position after it adds nothing. Any other gap, a fault, a pause, any calibration, or a position that's off the target cancels it.
 - A new list cancels a dwell at once, unless it has the very same target.
 - After a choice, no dwell begins until one position is more than 50 pixels from the choosing one, and isn't on a target with the chosen number. That position may begin one. Nothing else ends the wait.
+- One position that's thrown off by glare or a lid counts as looking away, so a target with another number that has taken the chosen one's place can then be chosen too. That's accepted.
+- The size can change between any two polls, to any that a driver can be made with. The picture fills the same glass at every size and shape.
+- A change of size takes effect at once, reads no frames and causes no gap. The pointer keeps its place on the glass, in the new pixels, even during a gap.
+- A change of size keeps the targets, and doesn't scale them. Their rectangles and their reach are in pixels of the current size.
+- A change of size cancels a dwell at once, and doesn't end the wait after a choice. Giving the same size again changes nothing.
