@@ -74,7 +74,7 @@ pub fn Chooser.poll(edit self) -> Report fails CameraFault uses Camera {
           and if follows_pause(old @driver.time()) {
             event is :interruption
           } else if result.reading is :position(_) {
-            @driver.reached is some(pixel)
+            @driver.reached() is some(pixel)
               and event == :look(Look {
                 pixel,
                 target: target_at(@targets, @driver.screen, pixel),
@@ -116,7 +116,7 @@ pub fn Chooser.calibrate<E>(edit self, show: fn(Position) fails E, patience: Dur
 fn Chooser.event_for(self, reading: Reading) -> Event {
   match reading {
     :position(_) => {
-      pixel = @driver.reached else panic("a position has no pixel")
+      pixel = @driver.reached() else panic("a position has no pixel")
       target = target_at(@targets, @driver.screen, pixel)
       :look(Look { pixel, target, time: @driver.time() })
     }

@@ -43,10 +43,12 @@ pub unique type Driver {
   tracker: Tracker,
   filter: BlinkFilter = BlinkFilter(),
   calibration: Calibration? = none,
-  pub readonly pointer: Position? = none,  // The latest position that `poll` returned.
 
-  // The pixel that the pointer would have reached, if the screen had no edge.
-  internal readonly reached: Position? = none,
+  // The latest position that `poll` returned, in pixels of the current size.
+  pub readonly pointer: Position? = none,
+
+  // Where that position is on the glass, which runs from (0, 0) to (1, 1). It may be beyond that.
+  internal readonly place: Point? = none,
 
   // Whether a pause came just before the latest sample. Its gap may have any reason.
   internal readonly was_paused: Bool = false,
@@ -54,19 +56,30 @@ pub unique type Driver {
   claim if @pointer is some(pointer) {
     @calibration is not none and 0 <= pointer.x < @screen.width and 0 <= pointer.y < @screen.height
   }
-  claim every method {
-    @tracker.sensor == old @tracker.sensor and @screen == old @screen
-  }
+  claim @pointer == if @place is some(place) { screens.position_at(@screen, place) } else { none }
+  claim every method { @tracker.sensor == old @tracker.sensor }
+  claim every method except [set_screen] { @screen == old @screen }
   claim every method except [calibrate] { identical(@calibration, old @calibration) }
-  claim every method except [poll] { @pointer == old @pointer }
+  claim every method except [poll] { identical(@place, old @place) }
+  claim every method except [poll, set_screen] { @pointer == old @pointer }
 
-// Call this and the methods below inside `with Camera = …`, always with the same camera.
+// Call this, `poll` and `calibrate` inside `with Camera = …`, always with the same camera.
 pub fn Driver.new(screen: Screen) -> Driver uses Camera {
   claim any Camera.sensor() returned sensor { sensor == result.tracker.sensor }
   claim Camera.capture never called
   claim result.screen == screen and result.calibration is none and result.filter.since_gap.size == 0
 
   Driver { screen, tracker: Tracker(Camera.sensor()) }
+}
+
+// Gives the screen a new size in pixels, on the same glass. The pointer keeps its place there.
+pub fn Driver.set_screen(edit self, screen: Screen) {
+  // The calibration stays, and so does all else that a later reading is made from.
+  claim identical(self, Driver { ..old self, screen, pointer: @pointer })
+  claim if screen == old @screen { identical(self, old self) }
+
+  @screen = screen
+  @pointer = @place.map(place => screens.position_at(screen, place))
 }
 
 // Takes one sample of the eye. Call it continually, since a position takes twelve in a row, and
@@ -107,7 +120,7 @@ pub fn Driver.poll(edit self) -> Reading fails CameraFault uses Camera {
       and @calibration is some(fitted)
       and settled(@filter.since_gap) is some(offset) {
     result == :position(screens.position_at(@screen, fitted.place_for(offset)))
-      and @reached == screens.unbounded_position_at(@screen, fitted.place_for(offset))
+      and identical(@place, fitted.place_for(offset))
   }
 
   match @next_sample(after_caller: true).sight {
@@ -117,10 +130,15 @@ pub fn Driver.poll(edit self) -> Reading fails CameraFault uses Camera {
       place = fitted.place_for(offset)
       position = screens.position_at(@screen, place)
       @pointer = position
-      @reached = screens.unbounded_position_at(@screen, place)
+      @place = place
       :position(position)
     }
   }
+}
+
+// The pixel that the pointer would have reached, if the screen had no edge.
+internal fn Driver.reached(self) -> Position? {
+  @place.map(place => screens.unbounded_position_at(@screen, place))
 }
 
 // The time of the latest sample's last frame, by the camera's clock.

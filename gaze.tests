@@ -28,8 +28,8 @@ fn Driver.settle(edit self) -> Reading {
 }
 
 // A driver that's calibrated from the simulator's true offsets, which is far quicker than by dots.
-fn calibrated_driver() -> Driver {
-  var driver = Driver(screen)
+fn calibrated_driver(size: Screen = screen) -> Driver {
+  var driver = Driver(size)
   offsets = offsets_at_dots(gaze => Scene { gaze, head: origin }.pupil())
   driver.calibration = Calibration.fit(offsets)
   expect driver.settle() is :position(_)
@@ -377,7 +377,7 @@ test "a gaze beyond the screen stops at its edge" {
   look_at(Position { x: 2100, y: -100 })
   expect driver.settle() == :position(Position { x: 1919, y: 0 })
 
-  reached = driver.reached else panic("no position")
+  reached = driver.reached() else panic("no position")
   expect distance(:position(reached), Position { x: 2100, y: -100 }) <= tolerance
 }
 
@@ -637,6 +637,170 @@ test "whatever the timing, a poll has a position just if twelve samples follow t
         expect distance(reading, target) <= tolerance
       }
     }
+  }
+}
+
+pub const coarse_screen = Screen { width: 1280, height: 720 }
+pub const fine_screen = Screen { width: 3840, height: 2160 }
+
+// A driver that's calibrated by nine dots, and has just polled 150 times at (0.25, 0.25).
+fn driver_calibrated_at(size: Screen) -> Driver {
+  var driver = Driver(size)
+  driver.calibrate(dot => look_at_pixel_of(size, dot))
+  look_at(upper_left)
+  driver.expect_positions(150)
+  driver
+}
+
+fn look_at_pixel_of(size: Screen, pixel: Position) {
+  gaze = Point(F64(pixel.x) / F64(size.width), F64(pixel.y) / F64(size.height))
+  Sitter.set_scene(Scene { gaze })
+}
+
+test "a new size takes effect at the very next poll, with no frame read and no gap" {
+  set_time_limit(120s)
+  var driver = driver_calibrated_at(screen)
+  frames_read = Camera.capture.calls.size
+  driver.set_screen(coarse_screen)
+  expect driver.screen == coarse_screen and Camera.capture.calls.size == frames_read
+  expect distance(driver.poll(), Position { x: 320, y: 180 }) <= 10.0
+
+  look_at(lower_right)
+  driver.expect_positions(99)
+  expect distance(driver.poll(), Position { x: 960, y: 540 }) <= 15.0
+}
+
+test "a size of another shape fills the same glass" {
+  set_time_limit(120s)
+  var driver = driver_calibrated_at(screen)
+  driver.set_screen(Screen { width: 1024, height: 768 })
+  Sitter.set_scene(Scene { gaze: Point(0.25, 0.75) })
+  driver.expect_positions(99)
+  expect distance(driver.poll(), Position { x: 256, y: 576 }) <= 15.0
+}
+
+// The readings of a steady look, a blink, and then a look elsewhere.
+fn Driver.follow_blink_and_glance(edit self) -> List<Reading> {
+  steady = List.filled_by(200, _ => @poll())
+  Sitter.blink(200ms)
+  blinking = List.filled_by(200, _ => @poll())
+  look_at(lower_right)
+  steady + blinking + List.filled_by(200, _ => @poll())
+}
+
+test "after a change, the readings are those of a driver that was calibrated at the new size" {
+  set_time_limit(120s)
+  var driver = driver_calibrated_at(screen)
+  driver.set_screen(fine_screen)
+  readings = driver.follow_blink_and_glance()
+  expect readings.has(:gap(:blink))
+
+  with Camera, Sitter = Simulator() {
+    var other = driver_calibrated_at(fine_screen)
+    expect other.follow_blink_and_glance() == readings
+  }
+}
+
+test "a driver with no calibration still has none, and shows its dots at the new size" {
+  set_time_limit(120s)
+  var driver = Driver(screen), shown = List<(Int, Int)>()
+  driver.set_screen(coarse_screen)
+  expect driver.settle() is :uncalibrated and driver.pointer is none
+
+  driver.calibrate(dot => {
+    shown.push((dot.x, dot.y))
+    look_at_pixel_of(coarse_screen, dot)
+  })
+
+  expect shown == [
+    (640, 360),
+    (128, 72),
+    (640, 72),
+    (1152, 72),
+    (1152, 360),
+    (1152, 648),
+    (640, 648),
+    (128, 648),
+    (128, 360),
+  ]
+}
+
+test "the pointer keeps its place on the glass through any sizes, even in a blink" {
+  look_at(lower_right)
+  var driver = calibrated_driver()
+  before = driver.pointer
+  Sitter.set_scene(Scene { lid: 1.0 })
+  expect driver.poll() == :gap(:blink)
+
+  driver.set_screen(coarse_screen)
+  pointer = driver.pointer else panic("no pointer")
+  expect distance(:position(pointer), Position { x: 960, y: 540 }) <= 15.0
+  expect driver.poll() == :gap(:blink) and driver.pointer == pointer
+
+  driver.set_screen(Screen { width: 1, height: 1 })
+  expect driver.pointer == Position { x: 0, y: 0 }
+  driver.set_screen(Screen { width: Int.max_value(), height: Int.max_value() })
+  driver.set_screen(screen)
+  expect driver.pointer == before
+}
+
+test "a pointer at the screen's edge is at the edge of every size" {
+  look_at(Position { x: 2100, y: -100 })
+  var driver = calibrated_driver()
+  size = each(coarse_screen, fine_screen, Screen { width: Int.max_value(), height: 1 })
+  driver.set_screen(size)
+  edge = Position { x: size.width - 1, y: 0 }
+  expect driver.pointer == edge and driver.poll() == :position(edge)
+}
+
+type Mishap = nothing | blink | glare | pause | fault
+
+// Some polls at one size.
+data Spell { pose: Pose, mishap: Mishap, size: Screen, polls: PollCount }
+
+type Spells = List<Spell> where it.size <= 3
+
+// The size, reading and pointer of each poll, as a new driver goes through the spells.
+fn outcomes_of(
+  spells: [Spell],
+  made_at: Screen,
+  size_for: fn(Spell) -> Screen,
+) -> List<(Screen, Reading, Position?)> {
+  var outcomes = List<(Screen, Reading, Position?)>()
+  with Camera, Sitter = Simulator(), Camera, Pace = Pacer() {
+    var driver = calibrated_driver(made_at)
+    for spell in spells {
+      Sitter.set_scene(spell.pose.scene())
+      match spell.mishap {
+        :nothing => {}
+        :blink => Sitter.blink(20ms)
+        :glare => Sitter.set_scene(Scene { ..Sitter.scene(), on_axis_glare: Glare {} })
+        :pause => Pace.wait(150ms)
+        :fault => {
+          Camera.capture.answer_next(:failed)
+          expect driver.poll() fails :no_frame
+        }
+      }
+
+      for _ in 0..spell.polls {
+        if size_for(spell) != driver.screen { driver.set_screen(size_for(spell)) }
+        reading = driver.poll()
+        outcomes.push((driver.screen, reading, driver.pointer))
+      }
+    }
+  }
+
+  outcomes
+}
+
+test "whatever the sizes and gaps, a driver reports what one that was made at that size does" (
+  spells: Spells,
+) {
+  set_time_limit(120s)
+  resized = outcomes_of(spells, screen, spell => spell.size)
+  last = spells.last() else return
+  for i, expected in outcomes_of(spells, last.size, _ => last.size) {
+    if resized[i].0 == last.size { expect resized[i] == expected }
   }
 }
 

@@ -17,6 +17,7 @@ pub fn make_every_call(
   claim never uses Camera.capture except [frames.Frame.capture]
 
   _ = Driver(screen)
+  driver.set_screen(screen)
   _ = driver.poll()
   driver.calibrate(_ => {}, patience)
 

@@ -32,6 +32,8 @@ export fn new_driver(screen: Screen) -> Driver {
   with Camera = HostCamera {} { Driver(screen) }
 }
 
+export fn set_screen(edit driver: Driver, screen: Screen) { driver.set_screen(screen) }
+
 export fn poll(edit driver: Driver) waits -> Reading fails CameraFault {
   with Camera = HostCamera {} { driver.poll() }
 }
