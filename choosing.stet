@@ -6,6 +6,7 @@ import ./camera { Camera }
 import ./gaze { CalibrationFailure, CameraFault, Driver, Position, Reading, Screen, follows_pause }
 import ./src/dwell as dwells { DwellTimer, Event, Look }
 import ./src/frames { last_frame_was_at }
+import ./src/screen as screens { unbounded_position_at }
 import ./src/targets as target_lists { is_acceptable, target_at }
 
 pub type BadTarget = target_lists.BadTarget
@@ -29,7 +30,8 @@ pub unique type Chooser {
 
   // Only a poll chooses, or ends the wait after a choice.
   claim every method except [poll] {
-    @timer.awaited == old @timer.awaited and @timer.latest_choice == old @timer.latest_choice
+    identical(@timer.awaited, old @timer.awaited)
+      and identical(@timer.latest_choice, old @timer.latest_choice)
   }
 
 // Call this, `poll` and `calibrate` inside `with Camera = …`, always with the same camera.
@@ -74,12 +76,12 @@ pub fn Chooser.poll(edit self) -> Report fails CameraFault uses Camera {
           and if follows_pause(old @driver.time()) {
             event is :interruption
           } else if result.reading is :position(_) {
-            @driver.reached() is some(pixel)
-              and event == :look(Look {
-                pixel,
-                target: target_at(@targets, @driver.screen, pixel),
-                time: result.time,
-              })
+            event is :look(look)
+              and identical(@driver.place, look.place)
+              and look.screen == @driver.screen
+              and look.target
+                == target_at(@targets, look.screen, unbounded_position_at(look.screen, look.place))
+              and look.time == result.time
           } else {
             event == if result.reading == :gap(:blink) { :blink } else { :interruption }
           }
@@ -107,7 +109,8 @@ pub fn Chooser.poll(edit self) -> Report fails CameraFault uses Camera {
 // Calibrates the driver, as `Driver.calibrate` does. That cancels a dwell, even if it fails.
 pub fn Chooser.calibrate<E>(edit self, show: fn(Position) fails E, patience: Duration = 10s)
     fails CalibrationFailure | CameraFault | E uses Camera {
-  claim @dwell() is none and @timer.since_choice == old @timer.since_choice + [Event.interruption]
+  claim @dwell() is none
+    and identical(@timer.since_choice, old @timer.since_choice + [Event.interruption])
 
   _ = @timer.note(:interruption)
   @driver.calibrate(show, patience)
@@ -116,9 +119,10 @@ pub fn Chooser.calibrate<E>(edit self, show: fn(Position) fails E, patience: Dur
 fn Chooser.event_for(self, reading: Reading) -> Event {
   match reading {
     :position(_) => {
-      pixel = @driver.reached() else panic("a position has no pixel")
-      target = target_at(@targets, @driver.screen, pixel)
-      :look(Look { pixel, target, time: @driver.time() })
+      place = @driver.place else panic("a position has no place")
+      screen = @driver.screen
+      target = target_at(@targets, screen, unbounded_position_at(screen, place))
+      :look(Look { place, screen, target, time: @driver.time() })
     }
     :gap(:blink) => if @driver.was_paused { :interruption } else { :blink }
     :gap(:lost) | :gap(:glare) | :uncalibrated => :interruption

@@ -136,11 +136,6 @@ pub fn Driver.poll(edit self) -> Reading fails CameraFault uses Camera {
   }
 }
 
-// The pixel that the pointer would have reached, if the screen had no edge.
-internal fn Driver.reached(self) -> Position? {
-  @place.map(place => screens.unbounded_position_at(@screen, place))
-}
-
 // The time of the latest sample's last frame, by the camera's clock.
 internal fn Driver.time(self) -> Duration { @tracker.frames.time }
 

@@ -377,7 +377,7 @@ test "a gaze beyond the screen stops at its edge" {
   look_at(Position { x: 2100, y: -100 })
   expect driver.settle() == :position(Position { x: 1919, y: 0 })
 
-  reached = driver.reached() else panic("no position")
+  reached = screens.unbounded_position_at(screen, driver.place else panic("no position"))
   expect distance(:position(reached), Position { x: 2100, y: -100 }) <= tolerance
 }
 

@@ -1,24 +1,26 @@
 // Times a gaze that rests on a target, and decides when that chooses it.
 
-import ./screen { Position }
+import ./point { Point }
+import ./screen as screens { Screen, unbounded_position_at }
 import ./targets as target_lists { Target }
 
 // However slowly the positions come, each adds no more than this to a dwell.
 const longest_step = 100ms
 
-// After a choice, the gaze has to move more than this many pixels.
+// After a choice, the gaze has to move more than this many pixels of the current size.
 const look_away_distance = 50
 
 // A gaze that's resting on a target, and has yet to choose it.
 pub data Dwell { target: Target, gathered: Duration }
 
-// A position. Its pixel may be beyond the screen.
-pub data Look { pixel: Position, target: Target?, time: Duration }
+// A position, as a place on the glass or beyond it, and the screen's size at the time.
+pub data Look { place: Point, screen: Screen, target: Target?, time: Duration }
 
 // An interruption is anything but a blink that comes between two positions.
 pub type Event = look(Look) | blink | interruption
 
-pub data Choice { number: Int, pixel: Position }
+// A choice has a place and not a pixel, so that a change of size can't pass for a look away.
+pub data Choice { number: Int, place: Point }
 
 // `previous` is the time of the latest event if that was a position. `awaited` is the latest
 // choice, until the sitter looks away from it. The last two fields are the history that claims
@@ -41,7 +43,8 @@ pub type DwellTimer {
       }
   }
   claim if @latest_choice is some(choice) {
-    @awaited == choice or (@awaited is none and @since_choice.any(event => leaves(choice, event)))
+    identical(@awaited, choice)
+      or (@awaited is none and @since_choice.any(event => leaves(choice, event)))
   }
 
 pub fn DwellTimer.new() -> DwellTimer { DwellTimer {} }
@@ -64,9 +67,9 @@ pub fn DwellTimer.note(edit self, event: Event) -> Int? {
   }
 
   claim if result is some(number) and event is :look(look) {
-    @latest_choice == Choice { number, pixel: look.pixel } and @since_choice.size == 0
+    identical(@latest_choice, Choice { number, place: look.place }) and @since_choice.size == 0
   } else {
-    @latest_choice == old @latest_choice and @since_choice == events
+    identical(@latest_choice, old @latest_choice) and identical(@since_choice, events)
   }
 
   // The rest says exactly what each event does, so a look that has earned a choice gets it.
@@ -74,9 +77,9 @@ pub fn DwellTimer.note(edit self, event: Event) -> Int? {
 
   claim @previous == if event is :look(look) { look.time } else { none }
   claim if result is none {
-    @awaited == if is_waiting { old @awaited } else { none }
+    identical(@awaited, if is_waiting { old @awaited } else { none })
   } else {
-    @awaited == @latest_choice
+    identical(@awaited, @latest_choice)
   }
 
   claim if event is :look(look) and look.target is some(target) and not is_waiting {
@@ -109,7 +112,7 @@ pub fn DwellTimer.note(edit self, event: Event) -> Int? {
   if dwell.gathered < dwell.target.dwell_time { return none }
 
   @dwell = none
-  @awaited = Choice { number: dwell.target.number, pixel: look.pixel }
+  @awaited = Choice { number: dwell.target.number, place: look.place }
   @latest_choice = proof_only(@awaited)
   @since_choice = proof_only([])
   dwell.target.number
@@ -131,9 +134,12 @@ fn is_away_from(choice: Choice, look: Look) -> Bool {
 
   if look.target?.number == choice.number { return false }
 
+  from = unbounded_position_at(look.screen, choice.place)
+  to = unbounded_position_at(look.screen, look.place)
+
   // A pixel may be any distance beyond the screen, so only a short distance is squared.
-  across = i128(look.pixel.x) - choice.pixel.x
-  down = i128(look.pixel.y) - choice.pixel.y
+  across = i128(to.x) - from.x
+  down = i128(to.y) - from.y
   max(across.abs(), down.abs()) > look_away_distance
     or across * across + down * down > look_away_distance * look_away_distance
 }
@@ -160,9 +166,12 @@ spec fn micros_on(target: Target, events: [Event]) -> Int {
   }
 }
 
-// Whether an event is a position that's over 50 pixels from a choice, and not on its number.
+// Whether an event is a position that's over 50 of its own screen's pixels from a choice, and not
+// on its number.
 spec fn leaves(choice: Choice, event: Event) -> Bool {
   :look(look) = event else return false
-  (across, down) = (look.pixel.x - choice.pixel.x, look.pixel.y - choice.pixel.y)
+  chosen = unbounded_position_at(look.screen, choice.place)
+  pixel = unbounded_position_at(look.screen, look.place)
+  (across, down) = (pixel.x - chosen.x, pixel.y - chosen.y)
   across * across + down * down > 50 * 50 and look.target?.number != choice.number
 }

@@ -1,8 +1,13 @@
 const delete = Target { number: 1, left: 0, top: 0, width: 400, height: 400, dwell_time: 200ms }
 const confirm = Target { ..delete, number: 2 }
 
+// With a power of two, a pixel's place is exact.
+const screen = Screen { width: 1024, height: 1024 }
+
+fn place_of(x: Int, y: Int) -> Point { Point.of_pixel(x, y).times(1.0 / 1024.0) }
+
 fn DwellTimer.look(edit self, target: Target?, time: Duration, x: Int = 0, y: Int = 0) -> Int? {
-  @note(:look(Look { pixel: Position { x, y }, target, time }))
+  @note(:look(Look { place: place_of(x, y), screen, target, time }))
 }
 
 // A timer that has gathered 150 ms on `delete`, by a position at 150 ms.
@@ -42,7 +47,7 @@ test "a blink holds a dwell, and the position after it adds nothing" {
 
 test "an interruption, or a position on no target, cancels a dwell" {
   var timer = dwelling_timer()
-  nowhere = Look { pixel: Position { x: 900, y: 900 }, target: none, time: 160ms }
+  nowhere = Look { place: place_of(900, 900), screen, target: none, time: 160ms }
   expect timer.note(each(Event.interruption, Event.look(nowhere))) is none and timer.dwell is none
   expect timer.look(delete, 250ms) is none and timer.dwell?.gathered == 0s
 }
@@ -79,4 +84,26 @@ test "no gap ends the wait, and nor does the target's going" {
   expect timer.note(each(Event.blink, Event.interruption)) is none
   expect timer.look(none, 300ms) is none
   expect timer.look(confirm, 400ms) is none and timer.dwell is none
+}
+
+test "a look at the very place of a choice isn't a look away, at any two sizes" (
+  chosen_at: Screen,
+  later: Screen,
+  place: Point,
+) {
+  var timer = dwelling_timer()
+  expect timer.note(:look(Look { place, screen: chosen_at, target: delete, time: 200ms })) == 1
+  expect timer.note(:look(Look { place, screen: later, target: confirm, time: 300ms })) is none
+  expect timer.dwell is none
+}
+
+test "looking away takes more than 50 pixels of the current size" {
+  var timer = dwelling_timer()
+  expect timer.look(delete, 200ms, 256, 256) == 1
+
+  // These are pixels of the old size, which are half as wide and twice as high.
+  reshaped = Screen { width: 512, height: 2048 }
+  (x, y, is_away) = each((356, 256, false), (358, 256, true), (256, 281, false), (256, 282, true))
+  _ = timer.note(:look(Look { place: place_of(x, y), screen: reshaped, target: confirm, time: 1s }))
+  expect (timer.dwell is not none) == is_away
 }
