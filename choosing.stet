@@ -16,8 +16,8 @@ pub type Target = target_lists.Target
 // What one poll found. `time` is that of its last frame, and `chosen` is a target's number.
 pub data Report { reading: Reading, time: Duration, chosen: Int? }
 
-// A driver, and the targets that it points at. Only the chooser can poll or calibrate that driver,
-// so a dwell never misses a gap, and a new page can't forget the wait after a choice.
+// A driver, and the targets that it points at. Only the chooser can change that driver, so a dwell
+// never misses a gap or a new size, and a new page can't forget the wait after a choice.
 pub unique type Chooser {
   pub readonly driver: Driver,
   targets: List<Target> = [],
@@ -26,7 +26,7 @@ pub unique type Chooser {
   claim is_acceptable(@targets)
   claim if @timer.dwell is some(dwell) { @targets.has(dwell.target) }
   claim every method except [set_targets] { @targets == old @targets }
-  claim every method except [poll, calibrate] { identical(@driver, old @driver) }
+  claim every method except [poll, calibrate, set_screen] { identical(@driver, old @driver) }
 
   // Only a poll chooses, or ends the wait after a choice.
   claim every method except [poll] {
@@ -50,6 +50,22 @@ pub fn Chooser.set_targets(edit self, take targets: List<Target>) fails BadTarge
   target_lists.validate(targets)
   if @dwell() is some(dwell) and not targets.has(dwell.target) { _ = @timer.note(:interruption) }
   @targets = targets
+}
+
+// Changes the driver's size, as `Driver.set_screen` does, which cancels a dwell. The targets aren't
+// scaled. Giving the size that it already has changes nothing.
+pub fn Chooser.set_screen(edit self, screen: Screen) {
+  claim @driver.is_resized(old @driver, screen)
+  claim if screen == old @driver.screen {
+    identical(self, old self)
+  } else {
+    @dwell() is none
+      and identical(@timer.since_choice, old @timer.since_choice + [Event.interruption])
+  }
+
+  if screen == @driver.screen { return }
+  _ = @timer.note(:interruption)
+  @driver.set_screen(screen)
 }
 
 // The dwell that's under way, if there is one.

@@ -1,5 +1,5 @@
 import bytes
-import ./gaze { DisplayClosed, Pace, Pacer, frame_time, steady_driver }
+import ./gaze { DisplayClosed, Pace, Pacer, coarse_screen, fine_screen, frame_time, steady_driver }
 import ./simulator { Glare, Point, Scene, Simulator, Sitter }
 
 const screen = Screen { width: 1920, height: 1080 }
@@ -29,7 +29,7 @@ fn steady_chooser(take targets: List<Target> = [first_target, second_target]) ->
 // Whether a poll gave a position on target 1, wherever the list has put it.
 fn Chooser.is_on_first_target(self, report: Report) -> Bool {
   :position(at) = report.reading else return false
-  target_at(@targets, screen, at)?.number == 1
+  target_at(@targets, @driver.screen, at)?.number == 1
 }
 
 // A chooser whose sitter has looked at target 1 for 100 positions.
@@ -386,4 +386,100 @@ test "a list of thousands of targets is accepted, and the right one is chosen" {
   var chooser = steady_chooser(targets)
   look_at(at_first_target)
   expect chooser.positions_to_choose() == 151
+}
+
+// A steady chooser whose sitter was already looking at (0.25, 0.25) when it was given its targets.
+fn chooser_at_first_target(take targets: List<Target> = [first_target, second_target]) -> Chooser {
+  look_at(at_first_target)
+  steady_chooser(targets)
+}
+
+test "the same size before every poll keeps a dwell" {
+  var chooser = chooser_at_first_target()
+  expect chooser.positions_to_choose_with(polled => polled.set_screen(screen)) == 151
+}
+
+const narrower_screen = Screen { width: 1900, height: 1080 }
+
+test "a new size cancels a dwell at once, even if it's changed back before the next poll" {
+  var chooser = chooser_at_first_target()
+  expect chooser.choices(100).is_empty() and chooser.dwell()?.gathered == 396_198us
+  chooser.set_screen(narrower_screen)
+  expect chooser.driver.screen == narrower_screen and chooser.dwell() is none
+
+  if each(false, true) { chooser.set_screen(screen) }
+  expect chooser.choices(150).is_empty() and chooser.poll().chosen == 1
+}
+
+test "a new size cancels a dwell that a blink is holding" {
+  var chooser = dwelling_chooser()
+  Sitter.set_scene(Scene { ..Sitter.scene(), lid: 1.0 })
+  expect chooser.poll().reading == :gap(:blink) and chooser.dwell() is not none
+  chooser.set_screen(narrower_screen)
+  expect chooser.dwell() is none
+
+  look_at(at_first_target)
+  expect chooser.positions_to_choose() == 151
+}
+
+test "targets aren't scaled with the size" {
+  set_time_limit(120s)
+  var chooser = chooser_at_first_target()
+  chooser.set_screen(coarse_screen)
+  chooser.expect_no_dwell(500)
+  look_at(Point(0.375, 0.375))
+  expect chooser.choices(200) == [1]
+}
+
+test "a target that a smaller size leaves off the screen comes back with the old size" {
+  set_time_limit(120s)
+  var chooser = chooser_at_first_target([second_target])
+  chooser.set_screen(coarse_screen)
+  look_at(Point(0.75, 0.75))
+  chooser.expect_no_dwell(500)
+  chooser.set_screen(screen)
+  expect chooser.choices(150).is_empty() and chooser.poll().chosen == 2
+}
+
+test "a target's reach is 30 pixels of the current size" {
+  // The look is near (160, 90), where 30 of the old pixels would be 10.
+  (left, is_in_reach) = each((180, true), (200, false))
+  var chooser = chooser_at_first_target([Target { ..first_target, left, top: 40 }])
+  chooser.set_screen(Screen { width: 640, height: 360 })
+  _ = chooser.poll()
+  expect (chooser.dwell() is not none) == is_in_reach
+}
+
+// A target that's under the gaze at any size.
+const everywhere = Target { number: 9, left: 0, top: 0, width: 10_000, height: 10_000 }
+
+test "a look that chooses a new size doesn't go on to choose what that puts under it" {
+  set_time_limit(120s)
+  var chooser = chooser_at_first_target()
+  _ = chooser.positions_to_choose()
+  chooser.set_screen(each(coarse_screen, fine_screen, Screen { width: 1024, height: 768 }))
+  chooser.set_targets([everywhere])
+  chooser.expect_no_dwell(300)
+
+  look_at(at_middle)
+  expect chooser.choices(200) == [9]
+}
+
+test "one look doesn't choose its target again after other sizes, however small" {
+  set_time_limit(120s)
+  var chooser = chooser_at_first_target()
+  _ = chooser.positions_to_choose()
+  for size in [coarse_screen, screen, Screen { width: 1, height: 1 }, fine_screen, screen] {
+    chooser.set_screen(size)
+    chooser.expect_no_dwell(50)
+  }
+}
+
+test "a look at the pixel that a choice had at the old size is a look away" {
+  var chooser = chooser_at_first_target()
+  _ = chooser.positions_to_choose()
+  chooser.set_screen(coarse_screen)
+  chooser.set_targets([Target { ..first_target, number: 9 }])
+  look_at(Point(0.375, 0.375))
+  expect chooser.choices(200) == [9]
 }

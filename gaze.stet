@@ -74,8 +74,7 @@ pub fn Driver.new(screen: Screen) -> Driver uses Camera {
 
 // Gives the screen a new size in pixels, on the same glass. The pointer keeps its place there.
 pub fn Driver.set_screen(edit self, screen: Screen) {
-  // The calibration stays, and so does all else that a later reading is made from.
-  claim identical(self, Driver { ..old self, screen, pointer: @pointer })
+  claim @is_resized(old self, screen)
   claim if screen == old @screen { identical(self, old self) }
 
   @screen = screen
@@ -211,6 +210,12 @@ fn Driver.next_sample(edit self, after_caller: Bool) -> Sample {
 spec fn lies_within(window: Window, sensor: Sensor) -> Bool {
   (every column in 0..window.columns { 0 <= window.left + column * window.step < sensor.width })
     and (every row in 0..window.rows { 0 <= window.top + row * window.step < sensor.height })
+}
+
+// Whether a driver has a new size, and is otherwise as it was, but for the pointer's pixel. So it
+// has the same calibration, and all else that a later reading is made from.
+internal spec fn Driver.is_resized(self, earlier: Driver, screen: Screen) -> Bool {
+  identical(self, Driver { ..earlier, screen, pointer: @pointer })
 }
 
 // Whether a call's first frame came more than 100 ms after the frame before it.

@@ -23,6 +23,7 @@ pub fn make_every_call(
 
   _ = Chooser(screen)
   chooser.set_targets([])
+  chooser.set_screen(screen)
   _ = chooser.poll()
   _ = chooser.dwell()
   chooser.calibrate(_ => {}, patience)

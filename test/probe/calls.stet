@@ -49,6 +49,8 @@ export fn new_chooser(screen: Screen) -> Chooser {
   with Camera = HostCamera {} { Chooser(screen) }
 }
 
+export fn set_chooser_screen(edit chooser: Chooser, screen: Screen) { chooser.set_screen(screen) }
+
 export fn poll_chooser(edit chooser: Chooser) waits -> Report fails CameraFault {
   with Camera = HostCamera {} { chooser.poll() }
 }
