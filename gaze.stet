@@ -94,6 +94,13 @@ pub fn Driver.poll(edit self) -> Reading fails CameraFault uses Camera {
 
   claim @pointer == if succeeds and result is :position(position) { position } else { old @pointer }
 
+  // Nor does a gap move it by less than a pixel, which a finer size would show.
+  claim if fails or result is not :position(_) { identical(@place, old @place) }
+
+  // The eye is followed by the tracker alone, which knows nothing of the screen's size.
+  claim before Tracker.sample(tracker) { identical(tracker, old @tracker) }
+  claim every Tracker.sample(tracker) returned _ { identical(@tracker, tracker) }
+
   // Whichever lamps are in use, the eye has to be in frames that this very poll read.
   claim last_pair_showed_eye() or (@pointer == old @pointer and (fails or result is :gap(_)))
 
