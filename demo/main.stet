@@ -1,5 +1,5 @@
 // Calibrates a simulated sitter, shows what the driver reports as things go wrong for it, and then
-// has them choose a target.
+// has them choose a target, and changes the screen's size.
 
 import gaze { Position, Screen }
 import gaze/camera { Camera }
@@ -45,6 +45,10 @@ fn main() {
 
     chooser.set_targets([Target { ..delete, number: 2 }])
     watch(edit chooser, "Target 2 takes its place, and they haven't looked away")
+
+    chooser.set_screen(Screen { width: 1280, height: 720 })
+    chooser.set_targets([Target { ..delete, number: 3, left: 540, top: 310 }])
+    watch(edit chooser, "The screen becomes 1280 by 720, with target 3 in the middle")
   }
 }
 

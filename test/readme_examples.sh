@@ -28,3 +28,6 @@ expect_lines 1 '^pointer at' 3
 expect_lines 2 '^chose' 1
 grep -q '^chose 1 at' "$work/output"
 grep -q 'of 600ms on 1$' "$work/output"
+expect_lines 3 ' of ' 2
+grep -Eq '^3[12][0-9], 1[78][0-9] of 1280 by 720$' "$work/output"
+grep -Eq '^2[56][0-9], 1[89][0-9] of 1024 by 768$' "$work/output"
