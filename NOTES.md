@@ -1,7 +1,7 @@
 # Notes
 
 ## Open questions
-- **Where is a choice, once the size has changed?** The ticket doesn't say, and the choosing position's old pixel would make a steady eye seem to have looked away. Rule 10 forbids that, so the choice keeps its place on the glass, and the 50 pixels are those of the current size, like a target's reach.
+None.
 
 ## Rules that must always hold
 1. Frames from different window positions are never subtracted from each other.
@@ -52,3 +52,4 @@
 - A change of size takes effect at once, reads no frames and causes no gap. The pointer keeps its place on the glass, in the new pixels, even during a gap.
 - A change of size keeps the targets, and doesn't scale them. Their rectangles and their reach are in pixels of the current size.
 - A change of size cancels a dwell at once, and doesn't end the wait after a choice. Giving the same size again changes nothing.
+- A choice keeps its place on the glass through a change of size, and the 50 pixels of a look away are those of the current size.
