@@ -483,3 +483,56 @@ test "a look at the pixel that a choice had at the old size is a look away" {
   look_at(Point(0.375, 0.375))
   expect chooser.choices(200) == [9]
 }
+
+// A chooser that's calibrated by nine dots, with the sitter looking right at each.
+fn calibrated_chooser() -> Chooser {
+  var chooser = Chooser(screen)
+  chooser.calibrate(look_at_pixel)
+  chooser
+}
+
+// The choices of some polls, with a wait before each.
+fn Chooser.slow_choices(edit self, polls: Size, wait: Duration) -> List<Int> {
+  var chosen = List<Int>()
+  for _ in 0..polls {
+    Pace.wait(wait)
+    chosen += @choices(1)
+  }
+
+  chosen
+}
+
+test "slow polls choose no target that the gaze jumped over, or had left"
+    with Camera, Pace = Pacer() {
+  set_time_limit(120s)
+  var chooser = calibrated_chooser()
+  look_at_pixel(Position { x: 200, y: 540 })
+  _ = chooser.slow_choices(20, 46ms)
+  chooser.set_targets([
+    Target { number: 1, left: 560, top: 440, width: 800, height: 200, dwell_time: 100ms },
+  ])
+  look_at_pixel(Position { x: 1720, y: 540 })
+  expect chooser.slow_choices(40, 46ms).is_empty()
+
+  look_at(at_first_target)
+  _ = chooser.slow_choices(20, 90ms)
+  look_at(Point(0.75, 0.75))
+  chooser.set_targets([
+    Target { number: 2, left: 380, top: 170, width: 200, height: 200, dwell_time: 250ms },
+  ])
+  expect chooser.slow_choices(40, 90ms).is_empty()
+}
+
+test "a dwell takes eight positions, and its time stops at the dwell time"
+    with Camera, Pace = Pacer() {
+  (wait, dwell_time, polls) = each((46ms, 100ms, 8), (0ms, 100ms, 26), (90ms, 600ms, 8))
+  var chooser = chooser_at_first_target([])
+  _ = chooser.slow_choices(20, wait)
+  chooser.set_targets([Target { ..first_target, dwell_time }])
+  for earlier in 0..polls - 1 {
+    expect chooser.slow_choices(1, wait).is_empty()
+    expect chooser.dwell()?.gathered == min((wait + frame_time * 2) * earlier, dwell_time)
+  }
+
+  expect chooser.slow_choices(1, wait) == [1]
+}
