@@ -1,6 +1,10 @@
 import bytes
-import ./gaze { DisplayClosed, Pace, Pacer, coarse_screen, fine_screen, frame_time, steady_driver }
+import ./gaze {
+  DisplayClosed, Pace, Pacer, calibrated_driver, coarse_screen, fine_screen, frame_time,
+  steady_driver,
+}
 import ./simulator { Glare, Point, Scene, Simulator, Sitter }
+import ./src/fixtures { Percent }
 
 const screen = Screen { width: 1920, height: 1080 }
 const first_target = Target { number: 1, left: 380, top: 220, width: 200, height: 100 }
@@ -535,4 +539,25 @@ test "a dwell takes eight positions, and its time stops at the dwell time"
   }
 
   expect chooser.slow_choices(1, wait) == [1]
+}
+
+type WaitMs = Int where 0 <= it <= 97
+type DwellMs = Int where 100 <= it <= 700
+type Delay = Int where 0 <= it <= 7
+
+// The target reaches nearly to the new look, so the positions that trail the eye are on it.
+test "at any pace, no target is chosen by a look that had ended, or by a jump over it" (
+  wait: WaitMs,
+  dwell: DwellMs,
+  from: Percent,
+  polls_before_target: Delay,
+) with Camera, Pace = Pacer() {
+  set_time_limit(120s)
+  look_at(Point(0.008 * F64(from), 0.5))
+  var chooser = Chooser { driver: calibrated_driver() }
+  look_at(Point(0.95, 0.5))
+  _ = chooser.slow_choices(polls_before_target, 1ms * wait)
+
+  chooser.set_targets([Target { ..whole_screen, left: 200, width: 1500, dwell_time: 1ms * dwell }])
+  expect chooser.slow_choices(12, 1ms * wait).is_empty() and chooser.dwell() is none
 }

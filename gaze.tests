@@ -28,7 +28,7 @@ fn Driver.settle(edit self) -> Reading {
 }
 
 // A driver that's calibrated from the simulator's true offsets, which is far quicker than by dots.
-fn calibrated_driver(size: Screen = screen) -> Driver {
+pub fn calibrated_driver(size: Screen = screen) -> Driver {
   var driver = Driver(size)
   offsets = offsets_at_dots(gaze => Scene { gaze, head: origin }.pupil())
   driver.calibration = Calibration.fit(offsets)

@@ -53,12 +53,14 @@ pub fn DwellTimer.new() -> DwellTimer { DwellTimer {} }
 pub fn DwellTimer.note(edit self, event: Event) -> Int? {
   spec events = old @since_choice + [event]
 
-  // Only a position chooses, and only once its target has had its whole dwell time.
+  // Only a position chooses, and only once its target has had its whole dwell time, and eight
+  // positions.
   claim if result is some(number) {
     event is :look(look)
       and look.target is some(target)
       and target.number == number
       and micros_on(target, events) >= target.dwell_time.micros()
+      and positions_on(target, events) >= 8
   }
 
   // Between any two choices, the sitter has looked away from the first.
@@ -162,6 +164,19 @@ spec fn micros_on(target: Target, events: [Event]) -> Int {
 
       micros_on(target, earlier) + step
     }
+    else => 0
+  }
+}
+
+// How many positions are on a target, going back as far as `micros_on` does.
+spec fn positions_on(target: Target, events: [Event]) -> Int {
+  claim result >= 0
+
+  last = events.last() else return 0
+  earlier = events[..events.size - 1]
+  match last {
+    :blink => positions_on(target, earlier)
+    :look(look) if look.target == target => positions_on(target, earlier) + 1
     else => 0
   }
 }
