@@ -12,11 +12,12 @@ None.
 6. An eye that comes back into view is found again, wherever it is on the sensor.
 7. No position is made from any sample that was taken before a pause.
 8. A pause, like a blink, never moves the pointer.
-9. A target is chosen only once positions on it have gathered its whole dwell time, with no break but blinks. A blink never chooses, or adds time.
+9. A target is chosen only once at least eight positions on it have gathered its whole dwell time, with no break but blinks. A blink never chooses, or adds time.
 10. One look makes at most one choice, even if the targets or the size change under it.
 11. Targets and choices never change a reading, or the pointer.
 12. Changing the size never loses or alters the calibration.
 13. After a change of size, each poll's reading is the one that a driver made at the new size would give, with the same calibration and the same frames.
+14. A look that ended before a target appeared never chooses it.
 
 ## Other rules that a user would notice
 - A position is the mean of four samples. The four before a gap and the four after it are dropped, and the gap is reported until twelve in a row have seen the eye.
@@ -43,8 +44,8 @@ None.
 - A list of targets is refused, and changes nothing, if a number repeats, a width or height is below 1, or a dwell time is outside 100 ms to 10 s. The refusal names the first target at fault. A list can be any length, and a rectangle can be anywhere.
 - A position is on the target whose nearest pixel on the screen is closest, if that's at most 30 pixels away. A tie goes to the one listed later.
 - Distances to a target, or from a choice, go by the pixel that the pointer would have reached if the screen had no edge.
-- A poll's time is that of its last frame. A dwell begins at zero, and each position that directly follows another on its target adds the time between them, up to 100 ms. The poll that reaches the dwell time chooses, and ends the dwell.
-- A `blink` gap holds a dwell, and the position after it adds nothing. Any other gap, a fault, a pause, any calibration, or a position that's off the target cancels it.
+- A poll's time is that of its last frame. A dwell begins at zero, and each position that directly follows another on its target adds the time between them, up to 100 ms, until it has the whole dwell time. The position that began it counts toward the eight. The first that meets both chooses, and ends the dwell.
+- A `blink` gap holds a dwell and its count, and the position after it counts, but adds no time. Any other gap, a fault, a pause, any calibration, or a position that's off the target cancels both.
 - A new list cancels a dwell at once, unless it has the very same target.
 - After a choice, no dwell begins until one position is more than 50 pixels from the choosing one, and isn't on a target with the chosen number. That position may begin one. Nothing else ends the wait.
 - One position that's thrown off by glare or a lid counts as looking away, so a target with another number that has taken the chosen one's place can then be chosen too. That's accepted.

@@ -186,11 +186,11 @@ test "with 50 ms before each poll, the 13th position chooses" with Camera, Pace 
   expect chooser.positions_to_choose_with(_ => Pace.wait(50ms)) == 13
 }
 
-test "at 60 ms a frame, the 7th position chooses" with Camera, Pace = Pacer() {
+test "at 60 ms a frame, the 8th position chooses" with Camera, Pace = Pacer() {
   var chooser = steady_chooser()
   Pace.slow_by(60ms - frame_time)
   look_at(at_first_target)
-  expect chooser.positions_to_choose() == 7
+  expect chooser.positions_to_choose() == 8
 }
 
 test "a target that appears under the gaze isn't chosen until the sitter has looked away" {

@@ -7,10 +7,15 @@ import ./targets as target_lists { Target }
 // However slowly the positions come, each adds no more than this to a dwell.
 const longest_step = 100ms
 
+// A position is made from the fifth to eighth latest samples, so a dwell's eighth is the first that
+// has nothing from before the dwell began.
+const positions_needed = 8
+
 // After a choice, the gaze has to move more than this many pixels of the current size.
 const look_away_distance = 50
 
-// A gaze that's resting on a target, and has yet to choose it.
+// A gaze that's resting on a target, and has yet to choose it. `gathered` stops at the target's
+// dwell time.
 pub data Dwell { target: Target, gathered: Duration }
 
 // A position, as a place on the glass or beyond it, and the screen's size at the time.
@@ -22,11 +27,12 @@ pub type Event = look(Look) | blink | interruption
 // A choice has a place and not a pixel, so that a change of size can't pass for a look away.
 pub data Choice { number: Int, place: Point }
 
-// `previous` is the time of the latest event if that was a position. `awaited` is the latest
-// choice, until the sitter looks away from it. The last two fields are the history that claims
-// read.
+// `positions` counts those of the dwell, if there is one. `previous` is the time of the latest
+// event if that was a position. `awaited` is the latest choice, until the sitter looks away from
+// it. The last two fields are the history that claims read.
 pub type DwellTimer {
   pub readonly dwell: Dwell? = none,
+  positions: Size = 0,
   previous: Duration? = none,
   pub readonly awaited: Choice? = none,
   pub readonly latest_choice: ProofOnly<Choice?> = proof_only(none),
@@ -34,7 +40,9 @@ pub type DwellTimer {
 }
   claim if @dwell is some(dwell) {
     @awaited is none
-      and dwell.gathered < dwell.target.dwell_time
+      and dwell.gathered <= dwell.target.dwell_time
+      and (dwell.gathered < dwell.target.dwell_time or @positions < 8)
+      and @positions <= positions_on(dwell.target, @since_choice)
       and dwell.gathered.micros() <= micros_on(dwell.target, @since_choice)
       and if @previous is some(time) {
         @since_choice.last() is some(:look(look))
@@ -85,20 +93,25 @@ pub fn DwellTimer.note(edit self, event: Event) -> Int? {
   }
 
   claim if event is :look(look) and look.target is some(target) and not is_waiting {
+    positions = if (old @dwell)?.target == target { old @positions + 1 } else { 1 }
     gathered = if old @dwell is some(dwell) and dwell.target == target {
       dwell.gathered + if old @previous is some(time) { min(look.time - time, 100ms) } else { 0s }
     } else {
       0s
     }
 
-    if gathered >= target.dwell_time {
+    if gathered >= target.dwell_time and positions >= 8 {
       result == target.number and @dwell is none
     } else {
-      result is none and @dwell == Dwell { target, gathered }
+      result is none
+        and @dwell == Dwell { target, gathered: min(gathered, target.dwell_time) }
+        and @positions == positions
     }
   } else {
     result is none and @dwell == if event is :blink { old @dwell } else { none }
   }
+
+  claim if event is :blink { @positions == old @positions }
 
   @since_choice = proof_only(@since_choice + [event])
   previous = @previous.take()
@@ -109,9 +122,10 @@ pub fn DwellTimer.note(edit self, event: Event) -> Int? {
   if @awaited is some(choice) and not is_away_from(choice, look) { return none }
   @awaited = none
 
+  @positions = if @dwell?.target == look.target { @positions + 1 } else { 1 }
   @dwell = continued(@dwell, previous, look)
   dwell = try @dwell
-  if dwell.gathered < dwell.target.dwell_time { return none }
+  if dwell.gathered < dwell.target.dwell_time or @positions < positions_needed { return none }
 
   @dwell = none
   @awaited = Choice { number: dwell.target.number, place: look.place }
@@ -123,12 +137,14 @@ pub fn DwellTimer.note(edit self, event: Event) -> Int? {
 // What's left of a dwell after a position, or the new one that it begins.
 fn continued(dwell: Dwell?, previous: Duration?, look: Look) -> Dwell? {
   target = try look.target
-  if dwell is some(earlier) and earlier.target == target {
-    step = if previous is some(time) { min(look.time - time, longest_step) } else { 0s }
-    Dwell { target, gathered: earlier.gathered + step }
+  step = if previous is some(time) { min(look.time - time, longest_step) } else { 0s }
+  gathered = if dwell is some(earlier) and earlier.target == target {
+    earlier.gathered + step
   } else {
-    Dwell { target, gathered: 0s }
+    0s
   }
+
+  Dwell { target, gathered: min(gathered, target.dwell_time) }
 }
 
 fn is_away_from(choice: Choice, look: Look) -> Bool {

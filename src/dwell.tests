@@ -10,10 +10,10 @@ fn DwellTimer.look(edit self, target: Target?, time: Duration, x: Int = 0, y: In
   @note(:look(Look { place: place_of(x, y), screen, target, time }))
 }
 
-// A timer that has gathered 150 ms on `delete`, by a position at 150 ms.
+// A timer that has gathered 150 ms on `delete`, by its seventh position, at 150 ms.
 fn dwelling_timer() -> DwellTimer {
   var timer = DwellTimer()
-  for time in [0ms, 75ms, 150ms] { expect timer.look(delete, time) is none }
+  for i in 0..7 { expect timer.look(delete, 25ms * i) is none }
   expect timer.dwell == Dwell { target: delete, gathered: 150ms }
   timer
 }
@@ -43,6 +43,33 @@ test "a blink holds a dwell, and the position after it adds nothing" {
   expect timer.note(:blink) is none and timer.dwell?.gathered == 150ms
   expect timer.look(delete, 400ms) is none and timer.dwell?.gathered == 150ms
   expect timer.look(delete, 410ms) is none and timer.dwell?.gathered == 160ms
+}
+
+// A timer that has gathered the whole dwell time on `delete`, from only five positions.
+fn hurried_timer() -> DwellTimer {
+  var timer = DwellTimer()
+  for i in 0..5 { expect timer.look(delete, 100ms * i) is none }
+  expect timer.dwell == Dwell { target: delete, gathered: 200ms }
+  timer
+}
+
+test "a blink holds the count, and the position after it may choose" {
+  var timer = hurried_timer()
+  for time in [1s, 2s] {
+    expect timer.note(:blink) is none and timer.look(delete, time) is none
+  }
+
+  expect timer.note(:blink) is none and timer.look(delete, 3s) == 1
+}
+
+test "whatever cancels a dwell cancels its count" {
+  var timer = hurried_timer()
+  elsewhere = Look { place: place_of(900, 900), screen, target: none, time: 500ms }
+  _ = timer.note(
+    each(Event.interruption, :look(elsewhere), :look(Look { ..elsewhere, target: confirm }))
+  )
+  for i in 0..7 { expect timer.look(delete, 1s + 100ms * i) is none }
+  expect timer.look(delete, 1700ms) == 1
 }
 
 test "an interruption, or a position on no target, cancels a dwell" {
