@@ -1,7 +1,7 @@
 import bytes
 import ./camera { Exposure, Lamp, Pixels }
 import ./simulator { Glare, Scene, Simulator, Sitter }
-import ./src/fixtures { Pose, offsets_at_dots }
+import ./src/fixtures { HotPixel, Pose, offsets_at_dots }
 
 const screen = Screen { width: 1920, height: 1080 }
 const middle = Position { x: 960, y: 540 }
@@ -322,6 +322,30 @@ test "a speck of glare that touches a reflection doesn't throw the pointer" {
   look_at(target)
   for _ in 0..60 { _ = driver.poll() }
   expect distance(driver.poll(), target) <= tolerance
+}
+
+// A driver that's calibrated by nine dots, and has just polled a steady look 150 times.
+fn driver_looking_at(target: Position) -> Driver {
+  var driver = Driver(screen)
+  driver.calibrate(look_at)
+  look_at(target)
+  driver.expect_positions(150)
+  driver
+}
+
+fn Driver.expect_positions_near(edit self, target: Position, polls: Size) {
+  for _ in 0..polls { expect distance(@poll(), target) <= tolerance }
+}
+
+test "under glare, a hot pixel by the other lamp's reflection doesn't stop the pointer" {
+  set_time_limit(120s)
+  var driver = driver_looking_at(middle)
+  Sitter.set_scene(Scene { off_axis_glare: Glare {} })
+
+  // The second of these touches the reflection.
+  with Camera = each(HotPixel(317, 237), HotPixel(323, 241)) {
+    driver.expect_positions_near(middle, 2500)
+  }
 }
 
 test "a reflection that's half off the sensor doesn't throw the pointer" {

@@ -57,3 +57,25 @@ pub fn Pose.scene(self) -> Scene {
     pupil_radius: F64(@radius),
   }
 }
+
+// Has one pixel of the sensor read 255 in every frame.
+pub type HotPixel { x: Int, y: Int }
+
+pub fn HotPixel.new(x: Int, y: Int) -> HotPixel { HotPixel { x, y } }
+
+pub HotPixel is Camera {
+  forward sensor
+
+  fn capture(self, window: Window, lamp: Lamp?, edit pixels: Pixels) -> Camera.capture {
+    answer = Camera.capture(window, lamp, edit pixels)
+    (across, down) = (@x - window.left, @y - window.top)
+    if 0 <= across < window.width()
+        and 0 <= down < window.height()
+        and across % window.step == 0
+        and down % window.step == 0 {
+      pixels[down / window.step][across / window.step] = 255
+    }
+
+    answer
+  }
+}

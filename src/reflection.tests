@@ -1,6 +1,6 @@
-import ../camera { Camera, Pixels, Window }
+import ../camera { Camera }
 import ../simulator { Glare, Scene, Simulator }
-import ./fixtures { Pose, around_eye, examine_painting, examine_scene }
+import ./fixtures { HotPixel, Pose, around_eye, examine_painting, examine_scene }
 import ./frames { Frames, Lighting }
 
 fn reflection_in(scene: Scene, lamp: Lamp, lighting: Lighting = :alternating) -> Reflection {
@@ -53,21 +53,9 @@ test "a round reflection may be five pixels across, and not seven" {
   expect reflection_of_disc(3.0) is :glare
 }
 
-type HotPixel {}
-
-HotPixel is Camera {
-  forward sensor
-
-  fn capture(self, window: Window, lamp: Lamp?, edit pixels: Pixels) -> Camera.capture {
-    answer = Camera.capture(window, lamp, edit pixels)
-    pixels[48][0] = 255
-    answer
-  }
-}
-
 test "a hot pixel isn't glare" with Camera = Simulator() {
   var frames = Frames()
-  with Camera = HotPixel {} {
+  with Camera = HotPixel(272, 240) {
     expect frames.capture(around_eye, :alternating, pair => locate(pair, :on_axis)) is :spot(_)
   }
 }
