@@ -1,6 +1,6 @@
 import ../camera { Camera, Exposure, Lamp, Pixels, Window }
 import ../simulator { Glare, Scene, Simulator, Sitter }
-import ./fixtures { Percent, Pose, examine_scene }
+import ./fixtures { HotPixel, Percent, Pose, examine_scene }
 
 with Camera, Sitter = Simulator()
 
@@ -333,6 +333,43 @@ test "faint glare beside a small pupil doesn't stretch it" {
     Speck { lamp: :on_axis, across: 5, down: 6, strength: 29 }.in_scene(pose.scene())
   )
   tracker.expect_no_false_offset(150)
+}
+
+// Expects a hot pixel to cost no sample, and to leave the offsets as they were without it.
+fn expect_harmless_hot_pixel(scene: Scene, hot_pixel: HotPixel) {
+  Sitter.set_scene(Scene { ..scene, on_axis_glare: none, off_axis_glare: none })
+  var tracker = Tracker(Camera.sensor())
+  expect tracker.finds_eye(8, tolerance: 1.0)
+
+  // The pixel is there as the glare begins, so it's also in a pair that has both lamps.
+  Sitter.set_scene(scene)
+  sights = with Camera = hot_pixel { List.filled_by(3, _ => tracker.sample().sight) }
+  :offset(usual) = tracker.sample().sight else panic("no eye")
+  for sight in sights {
+    expect sight is :offset(offset) and offset.distance_to(usual) < 0.3
+  }
+}
+
+test "no pixel around the only usable reflection does harm by being hot" {
+  (lamp, x) = each((Lamp.off_axis, 320), (Lamp.on_axis, 329))
+  expect_harmless_hot_pixel(glaring(lamp), HotPixel(x + each(-4..=4), 240 + each(-4..=4)))
+}
+
+test "no hot pixel by a reflection does harm, whichever lamp glares" (
+  pose: Pose,
+  glaring_lamp: Lamp?,
+  beside: Lamp,
+  across: Nearby,
+  down: Nearby,
+) {
+  scene = Scene {
+    ..pose.scene(),
+    on_axis_glare: if glaring_lamp == :on_axis { Glare {} } else { none },
+    off_axis_glare: if glaring_lamp == :off_axis { Glare {} } else { none },
+  }
+
+  x = if beside is :on_axis { 320 } else { 329 }
+  expect_harmless_hot_pixel(scene, HotPixel(x + across, 241 + down))
 }
 
 type Edge = left | right | top | bottom
