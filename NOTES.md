@@ -31,7 +31,8 @@ None.
 - A full frame is slow, and arrives thinned out to fit one window's buffer, since the camera can skip pixels.
 - A sensor that's more than 768 pixels wide or high is searched in tiles of that size, one for each poll.
 - A glaring lamp is rested, and the other lamp's frame is paired with an unlit one. If both glare, that's a gap.
-- Glare is anything in the window that nearly saturates, other than lone hot pixels and one spot for each lamp, of up to 5 pixels across. The switch leaves no gap, and the rested lamp is tried every 250 ms.
+- Glare is anything in the window that nearly saturates, other than hot pixels and one spot for each lamp, of up to 5 pixels across. The switch leaves no gap, and the rested lamp is tried every 250 ms.
+- A hot pixel is one that shines alone, or that shines in both frames of a pair and touches at most two others that shine. It doesn't count toward a reflection's size or place, even if it touches one.
 - Fainter glare that hides the pupil is a `blink` at first. Each lamp is tried alone once the eye is lost, or once the pupil has vanished three times with no blink or steady second between. A rested lamp is trusted again after a second in which it never hides the pupil.
 - The error from faint glare on a small pupil's rim, which README.md gives, is an accepted limit. The locator isn't to be sharpened for it.
 - If a calibration begins with one lamp, and the two have never been seen together, the other lamp alone gives a `glare` gap. A new calibration can begin with either.

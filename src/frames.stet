@@ -11,7 +11,7 @@ const max_attempts = 4
 const max_stalled_pairs = 1000
 
 // Only a lamp's mirror image, in the cornea or in eyeglasses, is brighter than this.
-pub const shine_level = 225
+const shine_level = 225
 
 pub type CameraFault = no_frame | window_stuck | clock_stuck
 
@@ -138,15 +138,57 @@ pub fn Pair.difference(self, x: Int, y: Int) -> Int {
   Int(@first.pixels[y][x]) - Int(@second.pixels[y][x])
 }
 
+// The difference, with a hot pixel filled in from its neighbors.
+pub fn Pair.mended_difference(self, x: Int, y: Int) -> Int {
+  if not @either_shines(x, y) { return @difference(x, y) }
+  @light(:on_axis, x, y) - @light(:off_axis, x, y)
+}
+
 // A sample of one lamp's frame, which is unlit if the lighting leaves that lamp out.
 pub fn Pair.brightness(self, lamp: Lamp, x: Int, y: Int) -> Int { @frame_for(lamp).pixels[y][x] }
 
-// Whether either frame shines at a sample, or within a margin of it.
+pub fn Pair.shines(self, lamp: Lamp, x: Int, y: Int) -> Bool {
+  @has(x, y) and @brightness(lamp, x, y) > shine_level
+}
+
+fn Pair.either_shines(self, x: Int, y: Int) -> Bool {
+  max(@first.pixels[y][x], @second.pixels[y][x]) > shine_level
+}
+
+// Whether a sample shines because its pixel is faulty. It's then alone, while the lens spreads any
+// real light over several, or it juts out from a reflection and shines in the other frame too. A
+// survey skips a pixel's neighbors, so there's no telling there.
+pub fn Pair.is_hot(self, lamp: Lamp, x: Int, y: Int) -> Bool {
+  if not @shines(lamp, x, y) or @window.step > 1 { return false }
+
+  touching = neighbors(x, y).count(((column, row)) => @shines(lamp, column, row))
+  touching == 0 or (touching <= 2 and @shines(:on_axis, x, y) and @shines(:off_axis, x, y))
+}
+
+// A sample's brightness, or the mean of its neighbors' if it's hot.
+pub fn Pair.light(self, lamp: Lamp, x: Int, y: Int) -> Int {
+  if not @is_hot(lamp, x, y) { return @brightness(lamp, x, y) }
+
+  var sum = 0, count = 0
+  for (column, row) in neighbors(x, y) {
+    if not @has(column, row) { continue }
+    sum += @brightness(lamp, column, row)
+    count += 1
+  }
+
+  sum / count
+}
+
+fn neighbors(x: Int, y: Int) -> [(Int, Int); 4] { [(x - 1, y), (x + 1, y), (x, y - 1), (x, y + 1)] }
+
+// Whether either frame shines at a sample, or within a margin of it. Hot pixels don't count.
 pub fn Pair.is_near_shine(self, x: Int, y: Int, margin: Int) -> Bool {
   for row in y - margin..=y + margin {
     for column in x - margin..=x + margin {
-      if not @has(column, row) { continue }
-      if max(@first.pixels[row][column], @second.pixels[row][column]) > shine_level { return true }
+      if not @has(column, row) or not @either_shines(column, row) { continue }
+      if Lamp.all.any(lamp => @shines(lamp, column, row) and not @is_hot(lamp, column, row)) {
+        return true
+      }
     }
   }
 

@@ -144,8 +144,9 @@ fn difference_at(pair: Pair, place: Point) -> F64? {
   if not pair.has(x + 1, y + 1) { return none }
 
   across = place.x - F64(x)
-  upper = mix(F64(pair.difference(x, y)), F64(pair.difference(x + 1, y)), across)
-  lower = mix(F64(pair.difference(x, y + 1)), F64(pair.difference(x + 1, y + 1)), across)
+  upper = mix(F64(pair.mended_difference(x, y)), F64(pair.mended_difference(x + 1, y)), across)
+  lower =
+    mix(F64(pair.mended_difference(x, y + 1)), F64(pair.mended_difference(x + 1, y + 1)), across)
   mix(upper, lower, place.y - F64(y))
 }
 

@@ -1,7 +1,7 @@
 // Finds a lamp's reflection in the cornea, and tells it from glare.
 
 import ../camera { Lamp, window_side }
-import ./frames { Pair, shine_level }
+import ./frames { Pair }
 import ./point { Point, origin }
 import ./windows
 
@@ -29,7 +29,7 @@ pub fn locate(pair: Pair, lamp: Lamp) -> Reflection {
     // Nearly every row has none, and counting is much faster than the loop below.
     if pair.shiny_count(lamp, y) == 0 { continue }
     for x in 0..pair.window.columns {
-      if shines(pair, lamp, x, y) and not is_hot_pixel(pair, lamp, x, y) { bounds.include(x, y) }
+      if pair.shines(lamp, x, y) and not pair.is_hot(lamp, x, y) { bounds.include(x, y) }
     }
 
     if bounds.span() > max_span { return :glare }
@@ -47,16 +47,6 @@ pub fn locate(pair: Pair, lamp: Lamp) -> Reflection {
   if spot.radius > max_radius { :glare } else { :spot(windows.on_sensor(pair.window, spot.center)) }
 }
 
-fn shines(pair: Pair, lamp: Lamp, x: Int, y: Int) -> Bool {
-  pair.has(x, y) and pair.brightness(lamp, x, y) > shine_level
-}
-
-// A faulty pixel shines alone, while the lens spreads any real light over several.
-fn is_hot_pixel(pair: Pair, lamp: Lamp, x: Int, y: Int) -> Bool {
-  neighbors = [(x - 1, y), (x + 1, y), (x, y - 1), (x, y + 1)]
-  not neighbors.any(((column, row)) => shines(pair, lamp, column, row))
-}
-
 // `radius` is that of an even disc whose light is as widely spread.
 data Spot { center: Point, radius: F64 }
 
@@ -64,14 +54,14 @@ data Spot { center: Point, radius: F64 }
 fn measure(pair: Pair, lamp: Lamp, bounds: Bounds) -> Spot {
   var background = 0
   bounds.visit(pair, margin: 2, (x, y) => {
-    if bounds.distance_to(x, y) == 2 and not shines(pair, lamp, x, y) {
+    if bounds.distance_to(x, y) == 2 and not pair.shines(lamp, x, y) {
       background = max(background, pair.brightness(lamp, x, y))
     }
   })
 
   var sum = origin, squares = 0.0, total = 0.0
   bounds.visit(pair, margin: 1, (x, y) => {
-    weight = F64(max(pair.brightness(lamp, x, y) - background, 0))
+    weight = F64(max(pair.light(lamp, x, y) - background, 0))
     sum = sum.plus(Point.of_pixel(x, y).times(weight))
     squares += F64(x * x + y * y) * weight
     total += weight

@@ -355,6 +355,11 @@ test "no pixel around the only usable reflection does harm by being hot" {
   expect_harmless_hot_pixel(glaring(lamp), HotPixel(x + each(-4..=4), 240 + each(-4..=4)))
 }
 
+test "a hot pixel on a small pupil's outline doesn't hide it" {
+  scene = Pose { across: 0, down: 78, shift: 40, radius: 8 }.scene()
+  expect_harmless_hot_pixel(scene, HotPixel(329, 235))
+}
+
 test "no hot pixel by a reflection does harm, whichever lamp glares" (
   pose: Pose,
   glaring_lamp: Lamp?,
