@@ -307,6 +307,23 @@ fn Driver.expect_harmless_blink(edit self, length: Duration) {
   expect in_gap == [false, true, false]
 }
 
+test "after a long blink, the pointer comes back to where it stood" {
+  set_time_limit(120s)
+  (pupil_radius, target) =
+    each((18.0, Position { x: 160, y: 420 }), (9.4, Position { x: 326, y: 486 }))
+
+  Sitter.set_scene(Scene { pupil_radius })
+  var driver = driver_looking_at(target)
+  before = driver.pointer else panic("no pointer")
+
+  Sitter.blink(800ms)
+  readings = List.filled_by(300, _ => driver.poll())
+  expect readings.any(reading => reading is :gap(_)) and readings.last() is some(:position(_))
+  for reading in readings {
+    expect reading is :gap(_) or distance(reading, before) <= 5.0
+  }
+}
+
 test "the pointer stays put as the head shifts and the lamps switch" {
   var driver = calibrated_driver()
   for scene in [Scene {}, Scene { on_axis_glare: Glare {} }, Scene { off_axis_glare: Glare {} }] {
