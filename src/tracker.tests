@@ -377,6 +377,27 @@ test "no hot pixel by a reflection does harm, whichever lamp glares" (
   expect_harmless_hot_pixel(scene, HotPixel(x + across, 241 + down))
 }
 
+// Where the tracker puts the pupil, once it has had a few samples to find it.
+fn Tracker.settled_pupil(edit self) -> Point {
+  for _ in 0..8 { _ = @sample() }
+  @look().pupil else panic("no pupil")
+}
+
+test "a still pupil is put in the same place, whether it was followed there or searched for" (
+  pose: Pose,
+  across: Nearby,
+  down: Nearby,
+) with Camera, Sitter = Simulator(noise: 0) {
+  scene = pose.scene()
+  Sitter.set_scene(Scene { ..scene, head: scene.head.plus(Point.of_pixel(across, down)) })
+  var follower = Tracker(Camera.sensor()), searcher = Tracker(Camera.sensor())
+  _ = follower.settled_pupil()
+
+  // This is about three pixels of the screen.
+  Sitter.set_scene(scene)
+  expect follower.settled_pupil().distance_to(searcher.settled_pupil()) < 0.05
+}
+
 type Edge = left | right | top | bottom
 
 test "no edge of the sensor gives a false offset" (pose: Pose, edge: Edge, lamp: Lamp) {
