@@ -30,6 +30,9 @@ const min_facing_roundness = 0.9
 const edge_tolerance = 0.5
 const max_strays = 2
 
+// Rays are cast again unless they started this close to the center that they found.
+const max_seed_miss = 0.25
+
 // How far a reflection's blur reaches past the samples that shine.
 const shine_margin = 2
 
@@ -44,8 +47,9 @@ pub fn locate(pair: Pair, seed: Point) -> Point? {
   start = windows.in_window(pair.window, seed)
   var outline = try outline_from(pair, start)
 
-  // Rays from one side of the pupil are too sparse on the other to notice a lid there.
-  if outline.ellipse.center.length() > min_radius / 3.0 {
+  // Where rays start decides which of them a reflection hides, and that shifts the outline. Those
+  // from one side of the pupil are also too sparse on the other to notice a lid there.
+  if outline.ellipse.center.length() > max_seed_miss {
     outline = try outline_from(pair, outline.center())
   }
 

@@ -18,7 +18,8 @@ const slack = 4.0
 // An eye that has been out of sight for longer isn't just blinking.
 const longest_blink = 400ms
 
-// `aim` is where the window is centered on the sensor, and `seen_at` is none while the eye is lost.
+// `aim` is where the window is centered on the sensor, and `expected` is the latest pupil or lead.
+// `seen_at` is none while the eye is lost.
 pub unique type Tracker {
   pub readonly sensor: Sensor,
   pub readonly frames: Frames = Frames(),
@@ -26,11 +27,13 @@ pub unique type Tracker {
   pub cornea: Cornea = Cornea(),
   search: Search = Search(),
   aim: Point,
+  expected: Point,
   seen_at: Duration? = none,
 }
 
 pub fn Tracker.new(sensor: Sensor) -> Tracker {
-  Tracker { sensor, aim: Point.of_pixel(sensor.width / 2, sensor.height / 2) }
+  middle = Point.of_pixel(sensor.width / 2, sensor.height / 2)
+  Tracker { sensor, aim: middle, expected: middle }
 }
 
 pub fn Tracker.sample(edit self) -> Sample {
@@ -49,6 +52,7 @@ pub fn Tracker.sample(edit self) -> Sample {
   @frames.begin_sample()
   if @seen_at is none and @search.next_lead(edit @frames, @sensor) is some(lead) {
     @aim = lead
+    @expected = lead
     @lamps.restart(@search.lighting)
   }
 
@@ -64,8 +68,8 @@ pub fn Tracker.sample(edit self) -> Sample {
 }
 
 fn Tracker.look(edit self) -> View {
-  aim = @aim
-  @frames.capture(windows.close_up(@sensor, aim), @lamps.lighting, pair => View(pair, aim))
+  expected = @expected
+  @frames.capture(windows.close_up(@sensor, @aim), @lamps.lighting, pair => View(pair, expected))
 }
 
 fn Tracker.follow(edit self, view: View) -> Sight {
@@ -89,6 +93,7 @@ fn Tracker.follow(edit self, view: View) -> Sight {
   if view.on_axis is :absent and view.off_axis is :absent { return :gap(unseen) }
 
   if center.distance_to(@aim) > slack { @aim = center }
+  @expected = center
   @seen_at = view.time
   @search = Search()
 
