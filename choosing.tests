@@ -1,7 +1,8 @@
 import bytes
+import math { tau }
 import ./gaze {
   DisplayClosed, Pace, Pacer, calibrated_driver, coarse_screen, fine_screen, frame_time,
-  steady_driver,
+  set_head_speed, steady_driver, stop_head_in_glare,
 }
 import ./simulator { Glare, Point, Scene, Simulator, Sitter }
 import ./src/fixtures { Percent }
@@ -560,4 +561,68 @@ test "at any pace, no target is chosen by a look that had ended, or by a jump ov
 
   chooser.set_targets([Target { ..whole_screen, left: 200, width: 1500, dwell_time: 1ms * dwell }])
   expect chooser.slow_choices(12, 1ms * wait).is_empty() and chooser.dwell() is none
+}
+
+// A chooser that's calibrated by nine dots, and has just polled 150 times at (480, 270).
+fn settled_chooser() -> Chooser {
+  var chooser = calibrated_chooser()
+  look_at(at_first_target)
+  _ = chooser.choices(150)
+  chooser
+}
+
+// The choices of some polls, each of which has to be a position within 30 pixels of (480, 270).
+fn Chooser.accurate_choices(edit self, polls: Size) -> List<Int> {
+  reports = List.filled_by(polls, _ => @poll())
+  for report in reports {
+    expect report.reading is :position(at)
+      and Point.of_pixel(at.x - 480, at.y - 270).length() <= 30.0
+  }
+
+  reports.filter_map(report => report.chosen)
+}
+
+test "a head movement before glare doesn't choose the neighboring target" {
+  set_time_limit(120s)
+  speed = each(Point(350.0, 0.0), Point(700.0, 0.0), Point(-700.0, 0.0), Point(0.0, 700.0))
+  var chooser = settled_chooser()
+  set_head_speed(speed)
+  _ = chooser.choices(60)
+  stop_head_in_glare()
+  _ = chooser.choices(150)
+
+  wanted = Target { number: 1, left: 460, top: 250, width: 40, height: 40 }
+  chooser.set_targets([wanted, Target { ..wanted, number: 2, left: 360 }])
+  expect chooser.accurate_choices(200) == [1]
+}
+
+test "while the head sways, one look at a Next button chooses once" {
+  set_time_limit(120s)
+  top_speed = each(Point(700.0, 0.0), Point(0.0, 700.0))
+  var chooser = settled_chooser(), chosen = List<Int>()
+  for i in 0..2500 {
+    chooser.set_targets([Target { ..first_target, number: 1 + i / 250 }])
+    set_head_speed(top_speed.times((tau * F64(i) / 250.0).cos()))
+    chosen += chooser.accurate_choices(1)
+  }
+
+  expect chosen == [1]
+}
+
+test "a head movement isn't a look away at 3840 by 2160" {
+  set_time_limit(120s)
+  var chooser = Chooser(fine_screen)
+  chooser.calibrate(dot => look_at(Point(F64(dot.x) / 3840.0, F64(dot.y) / 2160.0)))
+  look_at(at_first_target)
+  _ = chooser.choices(150)
+
+  button = Target { ..first_target, left: 860, top: 490 }
+  chooser.set_targets([button])
+  expect chooser.choices(200) == [1]
+
+  chooser.set_targets([Target { ..button, number: 2 }])
+  set_head_speed(Point(700.0, 0.0))
+  chooser.expect_no_dwell(60)
+  set_head_speed(Point(0.0, 0.0))
+  chooser.expect_no_dwell(400)
 }

@@ -332,6 +332,30 @@ test "the pointer stays put as the head shifts and the lamps switch" {
   }
 }
 
+pub fn set_head_speed(head_speed: Point) {
+  Sitter.set_scene(Scene { ..Sitter.scene(), head_speed })
+}
+
+// Stops the head where it is, just as the on-axis lamp begins to glare.
+pub fn stop_head_in_glare() {
+  Sitter.set_scene(Scene { ..Sitter.scene(), head_speed: origin, on_axis_glare: Glare {} })
+}
+
+test "a head movement doesn't spoil a calibration that follows it under glare" {
+  set_time_limit(120s)
+  var driver = Driver(screen)
+  for _ in 0..150 { _ = driver.poll() }
+  set_head_speed(Point(500.0, 0.0))
+  for _ in 0..60 { _ = driver.poll() }
+  stop_head_in_glare()
+  driver.calibrate(look_at)
+
+  Sitter.set_scene(Scene { ..Sitter.scene(), on_axis_glare: none })
+  look_at(upper_left)
+  driver.expect_positions(149)
+  driver.expect_positions_near(upper_left, 2900 - 149)
+}
+
 test "a speck of glare that touches a reflection doesn't throw the pointer" {
   var driver = calibrated_driver()
   target = Position { x: 400, y: 200 }
