@@ -1,7 +1,7 @@
 import bytes
 import ./camera { Exposure, Lamp, Pixels }
 import ./simulator { Glare, Scene, Simulator, Sitter }
-import ./src/fixtures { HotPixel, Pose, offsets_at_dots }
+import ./src/fixtures { HotPixel, Moves, Pose, at_rest, offsets_at_dots }
 
 const screen = Screen { width: 1920, height: 1080 }
 const middle = Position { x: 960, y: 540 }
@@ -339,6 +339,36 @@ pub fn set_head_speed(head_speed: Point) {
 // Stops the head where it is, just as the on-axis lamp begins to glare.
 pub fn stop_head_in_glare() {
   Sitter.set_scene(Scene { ..Sitter.scene(), head_speed: origin, on_axis_glare: Glare {} })
+}
+
+type ShortWait = Int where 0 <= it <= 4
+
+test "no head movement passes for a look away, or leaves the pointer off under either glare" (
+  pose: Pose,
+  moves: Moves,
+  wait: ShortWait,
+  glaring_lamp: Lamp?,
+) with Camera, Pace = Pacer() {
+  set_time_limit(120s)
+  Sitter.set_scene(pose.scene())
+  var driver = calibrated_driver(), seen = List<Position>()
+  for move in moves {
+    for _ in 0..move.samples {
+      // The simulated head only moves during frames, so it's moved through the wait here.
+      Pace.wait(1ms * wait)
+      head = Sitter.scene().head.plus(move.speed().times(F64(wait) / 1000.0))
+      Sitter.set_scene(Scene { ..Sitter.scene(), head, head_speed: move.speed() })
+      if driver.poll() is :position(at) { seen.push(at) }
+    }
+  }
+
+  expect seen.all(first => seen.all(second => distance(:position(first), second) <= 50.0))
+
+  Sitter.set_scene(at_rest(Sitter.scene(), none))
+  var still = calibrated_driver()
+  Sitter.set_scene(at_rest(Sitter.scene(), glaring_lamp))
+  :position(usual) = still.settle() else panic("no position")
+  expect distance(driver.settle(), usual) <= tolerance
 }
 
 test "a head movement doesn't spoil a calibration that follows it under glare" {

@@ -1,7 +1,7 @@
 // Scenes and shortcuts that several modules' tests share.
 
 import ../camera { Camera, Exposure, Lamp, Pixels, Sensor, Window, window_side }
-import ../simulator { Scene, Simulator }
+import ../simulator { Glare, Scene, Simulator }
 import ./calibration { dot_count, dots }
 import ./frames { Frames, Lighting, Pair }
 import ./point { Point }
@@ -77,5 +77,27 @@ pub HotPixel is Camera {
     }
 
     answer
+  }
+}
+
+// Both ways at once, this is 700 pixels a second.
+pub type HeadSpeed = Int where -495 <= it <= 495
+pub type MoveLength = Int where 2 <= it <= 24
+
+// The head keeps one speed for some samples.
+pub data Move { across: HeadSpeed, down: HeadSpeed, samples: MoveLength }
+
+// No more than this keeps the eye on the sensor.
+pub type Moves = List<Move> where 1 <= it.size <= 2
+
+pub fn Move.speed(self) -> Point { Point.of_pixel(@across, @down) }
+
+// The same scene with a still head, and with one lamp glaring, or neither.
+pub fn at_rest(scene: Scene, glaring: Lamp?) -> Scene {
+  Scene {
+    ..scene,
+    head_speed: Point(0.0, 0.0),
+    on_axis_glare: if glaring == :on_axis { Glare {} } else { none },
+    off_axis_glare: if glaring == :off_axis { Glare {} } else { none },
   }
 }

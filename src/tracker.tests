@@ -1,6 +1,6 @@
 import ../camera { Camera, Exposure, Lamp, Pixels, Window }
 import ../simulator { Glare, Scene, Simulator, Sitter }
-import ./fixtures { HotPixel, Percent, Pose, examine_scene }
+import ./fixtures { HotPixel, Moves, Percent, Pose, at_rest, examine_scene }
 
 with Camera, Sitter = Simulator()
 
@@ -337,7 +337,7 @@ test "faint glare beside a small pupil doesn't stretch it" {
 
 // Expects a hot pixel to cost no sample, and to leave the offsets as they were without it.
 fn expect_harmless_hot_pixel(scene: Scene, hot_pixel: HotPixel) {
-  Sitter.set_scene(Scene { ..scene, on_axis_glare: none, off_axis_glare: none })
+  Sitter.set_scene(at_rest(scene, none))
   var tracker = Tracker(Camera.sensor())
   expect tracker.finds_eye(8, tolerance: 1.0)
 
@@ -367,14 +367,8 @@ test "no hot pixel by a reflection does harm, whichever lamp glares" (
   across: Nearby,
   down: Nearby,
 ) {
-  scene = Scene {
-    ..pose.scene(),
-    on_axis_glare: if glaring_lamp == :on_axis { Glare {} } else { none },
-    off_axis_glare: if glaring_lamp == :off_axis { Glare {} } else { none },
-  }
-
   x = if beside is :on_axis { 320 } else { 329 }
-  expect_harmless_hot_pixel(scene, HotPixel(x + across, 241 + down))
+  expect_harmless_hot_pixel(at_rest(pose.scene(), glaring_lamp), HotPixel(x + across, 241 + down))
 }
 
 // Where the tracker puts the pupil, once it has had a few samples to find it.
@@ -396,6 +390,28 @@ test "a still pupil is put in the same place, whether it was followed there or s
   // This is about three pixels of the screen.
   Sitter.set_scene(scene)
   expect follower.settled_pupil().distance_to(searcher.settled_pupil()) < 0.05
+}
+
+test "a head that has never been still gives the usual offset once it stops, whichever lamp glares" (
+  pose: Pose,
+  moves: Moves,
+  glaring_lamp: Lamp?,
+) {
+  set_time_limit(120s)
+  var moved = Tracker(Camera.sensor()), still = Tracker(Camera.sensor())
+  Sitter.set_scene(pose.scene())
+  _ = moved.settled_pupil()
+  moved.cornea = Cornea()  // It keeps the eye in view, but forgets what the still head taught it.
+  for move in moves {
+    Sitter.set_scene(Scene { ..Sitter.scene(), head_speed: move.speed() })
+    for _ in 0..move.samples { _ = moved.sample() }
+  }
+
+  Sitter.set_scene(at_rest(Sitter.scene(), none))
+  _ = still.settled_pupil()
+  Sitter.set_scene(at_rest(Sitter.scene(), glaring_lamp))
+  :offset(usual) = still.sample().sight else panic("no eye")
+  expect moved.sample().sight is :offset(offset) and offset.distance_to(usual) < 0.5
 }
 
 type Edge = left | right | top | bottom
