@@ -13,11 +13,12 @@ None.
 7. No position is made from any sample that was taken before a pause.
 8. A pause, like a blink, never moves the pointer.
 9. A target is chosen only once at least eight positions on it have gathered its whole dwell time, with no break but blinks. A blink never chooses, or adds time.
-10. One look makes at most one choice, even if the targets or the size change under it.
+10. One look makes at most one choice, even if the targets or the size change under it, or the head moves at up to 700 sensor pixels a second.
 11. Targets and choices never change a reading, or the pointer.
 12. Changing the size never loses or alters the calibration.
 13. After a change of size, each poll's reading is the one that a driver made at the new size would give, with the same calibration and the same frames.
 14. A look that ended before a target appeared never chooses it.
+15. How the head moved earlier never leaves the pointer off once the head is still, whichever lamp glares.
 
 ## Other rules that a user would notice
 - A position is the mean of four samples. The four before a gap and the four after it are dropped, and the gap is reported until twelve in a row have seen the eye.
@@ -27,7 +28,7 @@ None.
 - For 400 ms, a missing eye is a `blink`, unless glare is seen, and the window waits in place. After that it's `lost`, and the driver searches. A new driver starts as `lost`. After a camera's fault or a pause, an open eye is `lost` until twelve samples in a row have seen it.
 - A pause runs to a poll's very first frame, even one from the wrong window, and exactly 100 ms isn't one. Time between one poll's frames never is. A pause keeps the calibration and starts no search, and a shut eye or glare after it has its usual reason.
 - A wait of more than 100 ms before a calibration dot's first frame is a pause too.
-- The learned spacing of the two lamps' reflections is part of the calibration, and outlasts a pause.
+- The learned spacing of the two lamps' reflections is part of the calibration, and outlasts a pause. It's learned net of the head's movement, and mostly while the head is stillest.
 - A full frame is slow, and arrives thinned out to fit one window's buffer, since the camera can skip pixels.
 - A sensor that's more than 768 pixels wide or high is searched in tiles of that size, one for each poll.
 - A glaring lamp is rested, and the other lamp's frame is paired with an unlit one. If both glare, that's a gap.
@@ -35,7 +36,7 @@ None.
 - A hot pixel is one that shines alone, or that shines in both frames of a pair and touches at most two others that shine. It doesn't count toward a reflection's size or place, even if it touches one.
 - Fainter glare that hides the pupil is a `blink` at first. Each lamp is tried alone once the eye is lost, or once the pupil has vanished three times with no blink or steady second between. A rested lamp is trusted again after a second in which it never hides the pupil.
 - The error from faint glare on a small pupil's rim, which README.md gives, is an accepted limit. The locator isn't to be sharpened for it.
-- If a calibration begins with one lamp, and the two have never been seen together, the other lamp alone gives a `glare` gap. A new calibration can begin with either.
+- If a calibration begins with one lamp, and the two haven't yet been seen together in two samples, the other lamp alone gives a `glare` gap. A new calibration can begin with either.
 - A frame from a window that wasn't asked for is read again. The fourth in a row is a fault, and so is a clock that stands still for 1,000 pairs of frames.
 - The dots start in the middle, and go clockwise from the top left, a tenth of the screen in from its edges, at its current size.
 - Each dot ignores the eye for 500 ms, and then needs 100 steady samples, away from the dot before, within `patience` (10 s by default). A blink only pauses the count.

@@ -3,15 +3,16 @@
 
 import ../camera { Lamp }
 import ./point { Point }
+import ./spacing { FrameTimes, Sighting, Spacing }
 
-// How far each new measurement moves the remembered spacing. It's small, to average out noise.
-const learning_rate = 0.05
+// A moving pupil's outline in the difference is about this share of the way from where the on-axis
+// frame has it to where the off-axis one does, since it stands out more in the first.
+const pupil_lag = 0.3
 
-// The point is the reflection of `anchor`. `spacing` leads from there to the other lamp's, and is
-// known once both have been seen together.
+// The point is the reflection of `anchor`.
 pub type Cornea {
   pub readonly anchor: Lamp? = none,
-  spacing: Point? = none,
+  spacing: Spacing = Spacing(),
   is_pinned: Bool = false,
 }
 
@@ -23,30 +24,42 @@ pub fn Cornea.pin(edit self) {
   // Whatever has gone before, a calibration can begin under either lamp.
   claim @takes_either_lamp()
 
-  if @spacing is none { @anchor = none }
+  // A calibration that went by a rough spacing would shift as that got better.
+  if not @spacing.is_settled() { @anchor = none }
   @is_pinned = true
 }
 
 spec fn Cornea.takes_either_lamp(self) -> Bool {
-  @anchor is none or @spacing is not none or not @is_pinned
+  @anchor is none or @spacing.mean is not none or not @is_pinned
 }
 
-pub fn Cornea.locate(edit self, on_axis: Point?, off_axis: Point?) -> Point? {
+// Takes one pair's reflections, and gives the point as it was when the pupil was seen.
+pub fn Cornea.locate(edit self, on_axis: Point?, off_axis: Point?, times: FrameTimes) -> Point? {
   claim if (old self).takes_either_lamp() {
     (result is none) == (on_axis is none and off_axis is none)
   }
 
   if on_axis is none and off_axis is none { return none }
-  if @anchor is none or (@spacing is none and not @is_pinned) {
+  if @anchor is none or (@spacing.mean is none and not @is_pinned) {
     @anchor = if on_axis is none { :off_axis } else { :on_axis }
   }
 
-  (direct, other) = if @anchor == :on_axis { (on_axis, off_axis) } else { (off_axis, on_axis) }
-  other_place = other else return direct
-  place = direct else return other_place.minus(try @spacing)
+  if on_axis is some(first) and off_axis is some(second) {
+    @spacing.learn(Sighting { on_axis: first, off_axis: second, times })
+  }
 
-  measured = other_place.minus(place)
-  spacing = (@spacing else measured).toward(measured, learning_rate)
-  @spacing = spacing
-  place.toward(other_place.minus(spacing), 0.5)
+  by_on_axis = @anchor_from(:on_axis, on_axis)
+  by_off_axis = @anchor_from(:off_axis, off_axis)
+  earlier = by_on_axis else return by_off_axis
+  later = by_off_axis else return earlier
+  earlier.toward(later, pupil_lag)
+}
+
+// Where the anchor's reflection was during one lamp's frame.
+fn Cornea.anchor_from(self, lamp: Lamp, reflection: Point?) -> Point? {
+  if lamp == @anchor { return reflection }
+
+  place = try reflection
+  spacing = try @spacing.mean
+  if lamp is :on_axis { place.plus(spacing) } else { place.minus(spacing) }
 }

@@ -51,11 +51,13 @@ pub fn Frames.new() -> Frames { Frames { first: Frame {}, second: Frame {} } }
 
 pub fn Frames.begin_sample(edit self) { @began_at = none }
 
+// `time` is that of the second frame.
 pub type Pair {
   first: read Frame,
   second: read Frame,
   pub readonly window: Window,
   pub readonly lighting: Lighting,
+  pub readonly first_time: Duration,
   pub readonly time: Duration,
 }
   // Frames from different window positions are never subtracted from each other.
@@ -75,13 +77,13 @@ pub fn Frames.capture<R: Plain>(
     keeps_first_time(old @began_at, @began_at) and last_frame_was_at(@time)
   }
 
-  _ = @first.capture(window, lighting.first, edit @began_at)
+  first_time = @first.capture(window, lighting.first, edit @began_at)
   time = @second.capture(window, lighting.second, edit @began_at)
   @stalled_pairs = if time == @time { @stalled_pairs + 1 } else { 0 }
   @time = time
   if @stalled_pairs >= max_stalled_pairs { fail CameraFault.clock_stuck }
 
-  examine(Pair { first: @first, second: @second, window, lighting, time })
+  examine(Pair { first: @first, second: @second, window, lighting, first_time, time })
 }
 
 // Reads frames until one is of the window that was asked for, and returns its time. If `began_at`

@@ -10,6 +10,7 @@ import ./pupil
 import ./reflection { Reflection }
 import ./sample { Gap, Sample, Sight }
 import ./search { Search }
+import ./spacing { FrameTimes }
 import ./windows
 
 // Moving the window costs some sensors a few frames, so it stays until the pupil is this far off.
@@ -96,14 +97,22 @@ fn Tracker.follow(edit self, view: View) -> Sight {
   @expected = center
   @seen_at = view.time
   @search = Search()
+  times = FrameTimes { on_axis: view.first_time, off_axis: view.time }
 
   // The cornea can't be placed if glare has never let both lamps be seen together.
-  anchor = @cornea.locate(view.on_axis.place(), view.off_axis.place()) else return :gap(:glare)
+  anchor =
+    @cornea.locate(view.on_axis.place(), view.off_axis.place(), times) else return :gap(:glare)
   :offset(center.minus(anchor))
 }
 
 // What one pair of frames shows, in the sensor's pixels.
-data View { time: Duration, pupil: Point?, on_axis: Reflection, off_axis: Reflection }
+data View {
+  first_time: Duration,
+  time: Duration,
+  pupil: Point?,
+  on_axis: Reflection,
+  off_axis: Reflection,
+}
 
 fn View.new(pair: Pair, expected: Point) -> View {
   claim never allocates
@@ -112,6 +121,7 @@ fn View.new(pair: Pair, expected: Point) -> View {
   claim identical(result.off_axis, reflection.locate(pair, :off_axis))
 
   View {
+    first_time: pair.first_time,
     time: pair.time,
     pupil: find_pupil(pair, expected),
     on_axis: reflection.locate(pair, :on_axis),

@@ -190,7 +190,7 @@ fn times_lit(lamp: Lamp) -> Int { Camera.capture.calls.count(call => call.args.l
 test "a lamp that glares is rested without a gap, and comes back when the glare has gone" {
   lamp = each(Lamp.all)
   var tracker = Tracker(Camera.sensor())
-  expect tracker.sees_eye()
+  for _ in 0..2 { expect tracker.sees_eye() }
 
   Sitter.set_scene(glaring(lamp))
   lit_before = times_lit(lamp)
@@ -204,7 +204,7 @@ test "a lamp that glares is rested without a gap, and comes back when the glare 
 
 test "glare may jump from one lamp to the other, and from both it's a gap" {
   var tracker = Tracker(Camera.sensor())
-  for scene in [Scene {}, glaring(:on_axis), glaring(:off_axis), glaring(:on_axis)] {
+  for scene in [Scene {}, Scene {}, glaring(:on_axis), glaring(:off_axis), glaring(:on_axis)] {
     Sitter.set_scene(scene)
     expect tracker.sees_eye()
   }
@@ -247,7 +247,7 @@ test "glare that's too faint to saturate is escaped by a search, and stays escap
 test "a pupil without a reflection is a blink" {
   var tracker = Tracker(Camera.sensor())
   time = tracker.sample().time
-  view = View { time, pupil: tracker.aim, on_axis: :absent, off_axis: :absent }
+  view = View { first_time: time, time, pupil: tracker.aim, on_axis: :absent, off_axis: :absent }
   expect tracker.follow(view) == :gap(:blink)
 }
 
@@ -317,7 +317,7 @@ fn Tracker.expect_no_false_offset(edit self, samples: Size) {
 test "no glare by a reflection gives a false offset" (pose: Pose, speck: Speck) {
   Sitter.set_scene(pose.scene())
   var tracker = Tracker(Camera.sensor())
-  expect tracker.finds_eye(8, tolerance: 1.0)
+  expect tracker.finds_eye(8, tolerance: 1.0) and tracker.sees_eye(tolerance: 1.0)
 
   Sitter.set_scene(speck.in_scene(pose.scene()))
   tracker.expect_no_false_offset(12)
@@ -339,7 +339,7 @@ test "faint glare beside a small pupil doesn't stretch it" {
 fn expect_harmless_hot_pixel(scene: Scene, hot_pixel: HotPixel) {
   Sitter.set_scene(at_rest(scene, none))
   var tracker = Tracker(Camera.sensor())
-  expect tracker.finds_eye(8, tolerance: 1.0)
+  expect tracker.finds_eye(8, tolerance: 1.0) and tracker.sees_eye(tolerance: 1.0)
 
   // The pixel is there as the glare begins, so it's also in a pair that has both lamps.
   Sitter.set_scene(scene)
@@ -421,7 +421,7 @@ test "no edge of the sensor gives a false offset" (pose: Pose, edge: Edge, lamp:
   scene = Scene { ..pose.scene(), head: Point(44.0, 55.0) }
   with Camera, Sitter = Simulator(scene, sensor) {
     var tracker = Tracker(sensor)
-    expect tracker.finds_eye(8, tolerance: 1.0)
+    expect tracker.finds_eye(8, tolerance: 1.0) and tracker.sees_eye(tolerance: 1.0)
 
     // That lamp's reflection crosses the edge, half a pixel at a time.
     for step in -8..=6 {
@@ -487,6 +487,7 @@ test "however one lamp's faint glare comes and goes, the eye is soon seen withou
   sensor = Sensor { width: 96, height: 96 }
   with Camera, Sitter = Simulator(Scene { head: Point(48.0, 55.0) }, sensor) {
     var tracker = Tracker(sensor)
+    _ = tracker.sample()
     start = tracker.sample().time
     with Camera = Veil { lamp, clear, veiled, time: start } {
       while tracker.sample().time < start + 1.5s {}
