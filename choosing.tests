@@ -626,3 +626,16 @@ test "a head movement isn't a look away at 3840 by 2160" {
   set_head_speed(Point(0.0, 0.0))
   chooser.expect_no_dwell(400)
 }
+
+test "a swaying head isn't a look away with a dim pupil either" {
+  set_time_limit(120s)
+  Sitter.set_scene(Scene { gaze: at_first_target, bright_pupil: 70.0 })
+  var chooser = steady_chooser([]), chosen = List<Int>()
+  for i in 0..500 {
+    chooser.set_targets([Target { ..first_target, number: 1 + i / 30, dwell_time: 100ms }])
+    set_head_speed(Point(0.0, 700.0 * (tau * F64(i) / 50.0).cos()))
+    chosen += chooser.choices(1)
+  }
+
+  expect chosen == [1]
+}
