@@ -1,6 +1,6 @@
 import ../camera { Camera, Exposure, Lamp, Pixels, Window }
 import ../simulator { Glare, Scene, Simulator, Sitter }
-import ./fixtures { HotPixel, Moves, Percent, Pose, at_rest, examine_scene }
+import ./fixtures { HeadSpeed, HotPixel, Moves, Percent, Pose, at_rest, examine_scene }
 
 with Camera, Sitter = Simulator()
 
@@ -412,6 +412,31 @@ test "a head that has never been still gives the usual offset once it stops, whi
   Sitter.set_scene(at_rest(Sitter.scene(), glaring_lamp))
   :offset(usual) = still.sample().sight else panic("no eye")
   expect moved.sample().sight is :offset(offset) and offset.distance_to(usual) < 0.5
+}
+
+type PupilBrightness = Int where 70 <= it <= 190
+
+// The mean offset of some samples, while the head moves.
+fn Tracker.offset_at_speed(edit self, head_speed: Point) -> Point {
+  Sitter.set_scene(Scene { ..Sitter.scene(), head_speed })
+  point.mean(List.filled_by(8, _ => {
+    :offset(offset) = @sample().sight else panic("no eye")
+    offset
+  }))
+}
+
+test "however bright the pupil, a head has the same offset going each way" (
+  pose: Pose,
+  brightness: PupilBrightness,
+  across: HeadSpeed,
+  down: HeadSpeed,
+) {
+  Sitter.set_scene(Scene { ..pose.scene(), bright_pupil: F64(brightness) })
+  var tracker = Tracker(Camera.sensor())
+  _ = tracker.settled_pupil()
+  speed = Point.of_pixel(across, down)
+  going = tracker.offset_at_speed(speed)
+  expect tracker.offset_at_speed(speed.times(-1.0)).distance_to(going) < 0.4
 }
 
 type Edge = left | right | top | bottom
