@@ -5,10 +5,6 @@ import ../camera { Lamp }
 import ./point { Point }
 import ./spacing { FrameTimes, Sighting, Spacing }
 
-// A moving pupil's outline in the difference is about this share of the way from where the on-axis
-// frame has it to where the off-axis one does, since it stands out more in the first.
-const pupil_lag = 0.3
-
 // The point is the reflection of `anchor`.
 pub type Cornea {
   pub readonly anchor: Lamp? = none,
@@ -33,8 +29,15 @@ spec fn Cornea.takes_either_lamp(self) -> Bool {
   @anchor is none or @spacing.mean is not none or not @is_pinned
 }
 
-// Takes one pair's reflections, and gives the point as it was when the pupil was seen.
-pub fn Cornea.locate(edit self, on_axis: Point?, off_axis: Point?, times: FrameTimes) -> Point? {
+// Takes one pair's reflections, and gives the point as it was when the pupil was seen. That's
+// `pupil_lag` of the way from the first frame to the second.
+pub fn Cornea.locate(
+  edit self,
+  on_axis: Point?,
+  off_axis: Point?,
+  times: FrameTimes,
+  pupil_lag: F64,
+) -> Point? {
   claim if (old self).takes_either_lamp() {
     (result is none) == (on_axis is none and off_axis is none)
   }

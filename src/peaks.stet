@@ -2,11 +2,8 @@
 
 import ./frames { Pair }
 import ./point { Point, origin }
-import ./pupil { max_radius, min_contrast }
+import ./pupil { iris_reach, min_contrast }
 import ./windows
-
-// From a pupil's center, this many of the sensor's pixels reach the iris.
-const iris_reach = max_radius + 4
 
 // A peak has to stay high for this far along each diagonal, which a reflection doesn't.
 const plateau_reach = 2

@@ -3,6 +3,7 @@
 
 import math { tau }
 import sorted
+import ../camera { Lamp }
 import ./ellipse { Ellipse }
 import ./frames { Pair }
 import ./point { Point, origin }
@@ -10,7 +11,10 @@ import ./windows
 
 // Sizes are in the sensor's pixels.
 const min_radius = 6.0
-pub const max_radius = 24
+const max_radius = 24
+
+// From a pupil's center, this far reaches the iris.
+pub const iris_reach = max_radius + 4
 
 // A pupil looks this round when it's turned 45 degrees from the camera.
 const min_roundness = 0.7
@@ -59,6 +63,36 @@ pub fn locate(pair: Pair, seed: Point) -> Point? {
 
   center = outline.center()
   if is_evenly_lit(pair, center) { windows.on_sensor(pair.window, center) } else { none }
+}
+
+// A moving pupil is in one place in the on-axis frame, and in another in the off-axis one. Its
+// outline in their difference is this share of the way from the first to the second, which goes by
+// how much it stands out from the iris in each.
+pub fn lag(pair: Pair, center: Point) -> F64 {
+  place = windows.in_window(pair.window, center)
+  bright = max(contrast_under(pair, :on_axis, place), 1)
+  dark = max(-contrast_under(pair, :off_axis, place), 1)
+  F64(dark) / F64(bright + dark)
+}
+
+// How much brighter the pupil is than the iris, in one lamp's frame.
+fn contrast_under(pair: Pair, lamp: Lamp, center: Point) -> Int {
+  inside = median_on_ring(pair, lamp, center, min_radius) else return 0
+  outside = median_on_ring(pair, lamp, center, F64(iris_reach)) else return 0
+  inside - outside
+}
+
+// The median brightness of those of eight places around a point that are in the window.
+fn median_on_ring(pair: Pair, lamp: Lamp, center: Point, radius: F64) -> Int? {
+  var levels = [0; 8], count = 0
+  for ray in 0..ray_count by ray_count / 8 {
+    (x, y) = pair.nearest_sample(center.plus(directions[ray].times(radius))) else continue
+    levels[count] = pair.brightness(lamp, x, y)
+    count += 1
+  }
+
+  sorted.sort_unstable(edit levels[..count], (a, b) => a < b)
+  levels[..count].get(count / 2)
 }
 
 // An ellipse that's measured from `seed`, and how many edges lie on it.

@@ -100,8 +100,8 @@ fn Tracker.follow(edit self, view: View) -> Sight {
   times = FrameTimes { on_axis: view.first_time, off_axis: view.time }
 
   // The cornea can't be placed if glare has never let both lamps be seen together.
-  anchor =
-    @cornea.locate(view.on_axis.place(), view.off_axis.place(), times) else return :gap(:glare)
+  anchor = @cornea.locate(view.on_axis.place(), view.off_axis.place(), times, view.pupil_lag)
+    else return :gap(:glare)
   :offset(center.minus(anchor))
 }
 
@@ -110,6 +110,7 @@ data View {
   first_time: Duration,
   time: Duration,
   pupil: Point?,
+  pupil_lag: F64,
   on_axis: Reflection,
   off_axis: Reflection,
 }
@@ -120,10 +121,12 @@ fn View.new(pair: Pair, expected: Point) -> View {
   claim identical(result.on_axis, reflection.locate(pair, :on_axis))
   claim identical(result.off_axis, reflection.locate(pair, :off_axis))
 
+  found = find_pupil(pair, expected)
   View {
     first_time: pair.first_time,
     time: pair.time,
-    pupil: find_pupil(pair, expected),
+    pupil: found,
+    pupil_lag: if found is some(place) { pupil.lag(pair, place) } else { 0.0 },
     on_axis: reflection.locate(pair, :on_axis),
     off_axis: reflection.locate(pair, :off_axis),
   }

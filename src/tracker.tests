@@ -247,7 +247,15 @@ test "glare that's too faint to saturate is escaped by a search, and stays escap
 test "a pupil without a reflection is a blink" {
   var tracker = Tracker(Camera.sensor())
   time = tracker.sample().time
-  view = View { first_time: time, time, pupil: tracker.aim, on_axis: :absent, off_axis: :absent }
+  view = View {
+    first_time: time,
+    time,
+    pupil: tracker.aim,
+    pupil_lag: 0.5,
+    on_axis: :absent,
+    off_axis: :absent,
+  }
+
   expect tracker.follow(view) == :gap(:blink)
 }
 
