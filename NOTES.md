@@ -1,7 +1,7 @@
 # Notes
 
 ## Open questions
-None.
+- **Should a look away be more than 50 pixels on a screen that's finer than 1920 by 1080?** The pointer's wander grows with the size, and the 50 pixels don't. So at 3840 by 2160, a moving head still passes for a look away at a few looks in a hundred, against rule 10. The 50 pixels are kept, since the owner made them a rule.
 
 ## Rules that must always hold
 1. Frames from different window positions are never subtracted from each other.
@@ -22,6 +22,7 @@ None.
 
 ## Other rules that a user would notice
 - A position is the mean of four samples. The four before a gap and the four after it are dropped, and the gap is reported until twelve in a row have seen the eye.
+- A still eye gives the same position whether it was followed there, or found by a search after a long blink.
 - A lid that covers more than a sliver of the pupil is a gap, even if it stays there. A sliver that rests on the pupil's rim isn't a blink.
 - A reflection that reaches the sensor's edge isn't used. Without the other lamp's, that's a gap.
 - A pupil has to be evenly lit, so that the halo of a spot of glare isn't taken for one.
@@ -33,7 +34,7 @@ None.
 - A sensor that's more than 768 pixels wide or high is searched in tiles of that size, one for each poll.
 - A glaring lamp is rested, and the other lamp's frame is paired with an unlit one. If both glare, that's a gap.
 - Glare is anything in the window that nearly saturates, other than hot pixels and one spot for each lamp, of up to 5 pixels across. The switch leaves no gap, and the rested lamp is tried every 250 ms.
-- A hot pixel is one that shines alone, or that shines in both frames of a pair and touches at most two others that shine. It doesn't count toward a reflection's size or place, even if it touches one.
+- A hot pixel is one that shines alone, or that shines in both frames of a pair and touches at most two others that shine. It's filled in from its neighbors, so it neither widens a reflection that it touches nor hides a pupil.
 - Fainter glare that hides the pupil is a `blink` at first. Each lamp is tried alone once the eye is lost, or once the pupil has vanished three times with no blink or steady second between. A rested lamp is trusted again after a second in which it never hides the pupil.
 - The error from faint glare on a small pupil's rim, which README.md gives, is an accepted limit. The locator isn't to be sharpened for it.
 - If a calibration begins with one lamp, and the two haven't yet been seen together in two samples, the other lamp alone gives a `glare` gap. A new calibration can begin with either.
