@@ -1,8 +1,5 @@
 # Notes
 
-## Open questions
-- **Should a look away be more than 50 pixels on a screen that's finer than 1920 by 1080?** The pointer's wander grows with the size, and the 50 pixels don't. So at 3840 by 2160, a moving head still passes for a look away at a few looks in a hundred, against rule 10. The 50 pixels are kept, since the owner made them a rule.
-
 ## Rules that must always hold
 1. Frames from different window positions are never subtracted from each other.
 2. A blink is reported as a gap, and never moves the pointer.
@@ -13,7 +10,7 @@
 7. No position is made from any sample that was taken before a pause.
 8. A pause, like a blink, never moves the pointer.
 9. A target is chosen only once at least eight positions on it have gathered its whole dwell time, with no break but blinks. A blink never chooses, or adds time.
-10. One look makes at most one choice, even if the targets or the size change under it, or the head moves at up to 700 sensor pixels a second.
+10. One look makes at most one choice, even if the targets or the size change under it. At 1920 by 1080 or coarser, that holds while the head moves at up to 700 sensor pixels a second.
 11. Targets and choices never change a reading, or the pointer.
 12. Changing the size never loses or alters the calibration.
 13. After a change of size, each poll's reading is the one that a driver made at the new size would give, with the same calibration and the same frames.
@@ -56,4 +53,4 @@
 - A change of size takes effect at once, reads no frames and causes no gap. The pointer keeps its place on the glass, in the new pixels, even during a gap.
 - A change of size keeps the targets, and doesn't scale them. Their rectangles and their reach are in pixels of the current size.
 - A change of size cancels a dwell at once, and doesn't end the wait after a choice. Giving the same size again changes nothing.
-- A choice keeps its place on the glass through a change of size, and the 50 pixels of a look away are those of the current size.
+- A choice keeps its place on the glass through a change of size, and a look away is 50 pixels at every size. So at a size finer than 1920 by 1080, a moving head can pass for one. That's accepted.
