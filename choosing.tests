@@ -1,13 +1,11 @@
 import bytes
 import math { tau }
-import ./gaze {
-  DisplayClosed, Pace, Pacer, calibrated_driver, coarse_screen, fine_screen, frame_time,
-  set_head_speed, steady_driver, stop_head_in_glare,
-}
+import ./gaze { calibrated_driver, set_head_speed, steady_driver, stop_head_in_glare }
 import ./simulator { Glare, Point, Scene, Simulator, Sitter }
-import ./src/fixtures { Percent }
+import ./tests/helpers/display { DisplayClosed, coarse_screen, fine_screen, screen }
+import ./tests/helpers/fixtures { Percent }
+import ./tests/helpers/pacer { Pace, Pacer, frame_time }
 
-const screen = Screen { width: 1920, height: 1080 }
 const first_target = Target { number: 1, left: 380, top: 220, width: 200, height: 100 }
 const second_target = Target { number: 2, left: 1340, top: 760, width: 200, height: 100 }
 

@@ -1,10 +1,11 @@
 import bytes
 import ./camera { Exposure, Lamp, Pixels }
 import ./simulator { Glare, Scene, Simulator, Sitter }
-import ./src/fixtures { HotPixel, Moves, Pose, at_rest, offsets_at_dots }
-
-const screen = Screen { width: 1920, height: 1080 }
-const middle = Position { x: 960, y: 540 }
+import ./tests/helpers/display {
+  DisplayClosed, coarse_screen, fine_screen, lower_right, middle, screen, upper_left,
+}
+import ./tests/helpers/fixtures { HotPixel, Moves, Pose, at_rest, offsets_at_dots }
+import ./tests/helpers/pacer { Pace, Pacer, frame_time }
 
 // About three quarters of a degree.
 const tolerance = 30.0
@@ -201,8 +202,6 @@ test "a steady look beside one dot fails the calibration, and there's still no p
   ) fails CalibrationFailure.looks_disagree
   expect driver.settle() is :uncalibrated and driver.pointer is none
 }
-
-pub data DisplayClosed {}
 
 test "a calibration passes on a failure of the camera or of the display" {
   var driver = calibrated_driver()
@@ -498,46 +497,6 @@ test "a camera's fault in the middle of a blink doesn't make the eye lost" {
   expect driver.poll() == :gap(:blink) and driver.pointer == pointer
 }
 
-// Lets time pass on the camera's clock, other than by reading frames.
-pub port Pace {
-  wait(length: Duration)
-
-  // From now on, each frame takes this much longer.
-  slow_by(delay: Duration)
-
-  // The time of every frame so far.
-  times() -> List<Duration>
-}
-
-// `added` is how far its clock is ahead of the simulator's.
-pub type Pacer { added: Duration = 0s, delay: Duration = 0s, times: List<Duration> = [] }
-
-pub fn Pacer.new() -> Pacer { Pacer {} }
-
-pub Pacer is Pace {
-  fn wait(edit self, length: Duration) { @added += length }
-  fn slow_by(edit self, delay: Duration) { @delay = delay }
-  fn times(self) -> List<Duration> { @times }
-}
-
-pub Pacer is Camera {
-  forward sensor
-
-  fn capture(edit self, window: Window, lamp: Lamp?, edit pixels: Pixels) -> Camera.capture {
-    answer = Camera.capture(window, lamp, edit pixels)
-    :captured(exposure) = answer else return answer
-    @added += @delay
-    @times.push(exposure.time + @added)
-    :captured(Exposure { ..exposure, time: exposure.time + @added })
-  }
-}
-
-// How long the simulator takes to read a close-up.
-pub const frame_time = 2001us
-
-const upper_left = Position { x: 480, y: 270 }
-const lower_right = Position { x: 1440, y: 810 }
-
 // A calibrated driver that has just polled a steady eye 150 times.
 pub fn steady_driver() -> Driver {
   var driver = calibrated_driver()
@@ -554,7 +513,7 @@ fn Driver.expect_lost(edit self, polls: Size) {
   for _ in 0..polls { expect @poll() == :gap(:lost) and @pointer == pointer }
 }
 
-test "a look from before a pause isn't reported after it" with Camera, Pace = Pacer {} {
+test "a look from before a pause isn't reported after it" with Camera, Pace = Pacer() {
   look_at(upper_left)
   var driver = steady_driver()
   Pace.wait(2s)
@@ -563,20 +522,20 @@ test "a look from before a pause isn't reported after it" with Camera, Pace = Pa
   expect distance(driver.poll(), lower_right) <= 20.0
 }
 
-test "exactly 100 ms between two polls' frames is no pause" with Camera, Pace = Pacer {} {
+test "exactly 100 ms between two polls' frames is no pause" with Camera, Pace = Pacer() {
   var driver = steady_driver()
   Pace.wait(100ms - frame_time)
   driver.expect_positions(21)
 }
 
-test "anything over 100 ms between two polls' frames is a pause" with Camera, Pace = Pacer {} {
+test "anything over 100 ms between two polls' frames is a pause" with Camera, Pace = Pacer() {
   var driver = steady_driver()
   Pace.wait(each(100_001us, 101ms) - frame_time)
   driver.expect_lost(11)
   driver.expect_positions(1)
 }
 
-test "short waits don't add up to a pause" with Camera, Pace = Pacer {} {
+test "short waits don't add up to a pause" with Camera, Pace = Pacer() {
   var driver = steady_driver()
   for _ in 0..60 {
     Pace.wait(50ms)
@@ -584,13 +543,13 @@ test "short waits don't add up to a pause" with Camera, Pace = Pacer {} {
   }
 }
 
-test "a slow camera's frames don't add up to a pause" with Camera, Pace = Pacer {} {
+test "a slow camera's frames don't add up to a pause" with Camera, Pace = Pacer() {
   var driver = steady_driver()
   Pace.slow_by(60ms - frame_time)
   driver.expect_positions(60)
 }
 
-test "a second pause starts the count again" with Camera, Pace = Pacer {} {
+test "a second pause starts the count again" with Camera, Pace = Pacer() {
   var driver = steady_driver()
   Pace.wait(500ms)
   driver.expect_lost(6)
@@ -599,7 +558,7 @@ test "a second pause starts the count again" with Camera, Pace = Pacer {} {
   driver.expect_positions(1)
 }
 
-test "a shut eye or glare keeps its reason after a pause" with Camera, Pace = Pacer {} {
+test "a shut eye or glare keeps its reason after a pause" with Camera, Pace = Pacer() {
   (scene, pause, reason) = each(
     (Scene { lid: 1.0 }, 150ms, Gap.blink),
     (Scene { lid: 1.0 }, 2s, Gap.lost),
@@ -619,7 +578,7 @@ test "a shut eye or glare keeps its reason after a pause" with Camera, Pace = Pa
   driver.expect_positions(1)
 }
 
-test "the driver notes a poll's time, and a pause that a blink hides" with Camera, Pace = Pacer {} {
+test "the driver notes a poll's time, and a pause that a blink hides" with Camera, Pace = Pacer() {
   var driver = calibrated_driver()
   Sitter.set_scene(Scene { lid: 1.0 })
   for wait in [0ms, 150ms, 50ms] {
@@ -629,7 +588,7 @@ test "the driver notes a poll's time, and a pause that a blink hides" with Camer
   }
 }
 
-test "a pause is a gap before a calibration too, and right after one" with Camera, Pace = Pacer {} {
+test "a pause is a gap before a calibration too, and right after one" with Camera, Pace = Pacer() {
   set_time_limit(120s)
   var driver = Driver(screen)
   expect driver.settle() is :uncalibrated
@@ -648,7 +607,7 @@ test "a pause is a gap before a calibration too, and right after one" with Camer
   driver.expect_positions(1)
 }
 
-test "a calibration that gives up at once doesn't hide a pause" with Camera, Pace = Pacer {} {
+test "a calibration that gives up at once doesn't hide a pause" with Camera, Pace = Pacer() {
   look_at(upper_left)
   var driver = calibrated_driver()
   expect driver.calibrate(_ => {
@@ -692,7 +651,7 @@ fn PauseModel.note_call(edit self, samples: Size) {
 test "whatever the timing, a poll has a position just if twelve samples follow the latest pause" (
   lag: Lag,
   turns: Turns,
-) with Camera, Sitter = Simulator(window_lag: lag), Camera, Pace = Pacer {} {
+) with Camera, Sitter = Simulator(window_lag: lag), Camera, Pace = Pacer() {
   set_time_limit(120s)
   var driver = calibrated_driver(), target = middle
   var model = PauseModel { frames_seen: Pace.times().size }
@@ -738,9 +697,6 @@ test "whatever the timing, a poll has a position just if twelve samples follow t
     }
   }
 }
-
-pub const coarse_screen = Screen { width: 1280, height: 720 }
-pub const fine_screen = Screen { width: 3840, height: 2160 }
 
 // A driver that's calibrated by nine dots, and has just polled 150 times at (0.25, 0.25).
 fn driver_calibrated_at(size: Screen) -> Driver {

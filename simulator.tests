@@ -1,7 +1,5 @@
 import ./camera { window_side }
-
-// The default head is at (48, 48) of this window, and the pupil is 10 pixels above it.
-const around_eye = Window { left: 272, top: 192 }
+import ./tests/helpers/fixtures { around_eye }
 
 with Camera, Sitter = Simulator(noise: 0)
 

@@ -1,4 +1,4 @@
-import ./fixtures { offsets_at_dots }
+import ../tests/helpers/fixtures { offsets_at_dots }
 
 // An eye as a mirrored and slightly tilted camera sees it.
 fn offset_for(place: Point) -> Point {

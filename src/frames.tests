@@ -1,5 +1,5 @@
 import ../simulator { Simulator }
-import ./fixtures { around_eye }
+import ../tests/helpers/fixtures { around_eye }
 
 with Camera = Simulator(noise: 0)
 

@@ -1,5 +1,5 @@
 import ../simulator { Scene }
-import ./fixtures { Pose, examine_scene }
+import ../tests/helpers/fixtures { Pose, examine_scene }
 import ./frames { Lighting }
 
 test "the highest peak is in the pupil, and it's the only one" {

@@ -1,5 +1,5 @@
 import ../simulator { Glare, Scene }
-import ./fixtures { Percent, Pose, examine_painting, examine_scene }
+import ../tests/helpers/fixtures { Percent, Pose, examine_painting, examine_scene }
 import ./frames { Lighting }
 
 // How far the located pupil is from the true one, starting from a seed that's off by `miss`.

@@ -1,6 +1,6 @@
 import ../camera { Camera }
 import ../simulator { Glare, Scene, Simulator }
-import ./fixtures { HotPixel, Pose, around_eye, examine_painting, examine_scene }
+import ../tests/helpers/fixtures { HotPixel, Pose, around_eye, examine_painting, examine_scene }
 import ./frames { Frames, Lighting }
 
 fn reflection_in(scene: Scene, lamp: Lamp, lighting: Lighting = :alternating) -> Reflection {

@@ -1,4 +1,4 @@
-import ./fixtures { HeadSpeed }
+import ../tests/helpers/fixtures { HeadSpeed }
 
 const truth = Point(9.0, 0.0)
 

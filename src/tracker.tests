@@ -1,6 +1,8 @@
 import ../camera { Camera, Exposure, Lamp, Pixels, Window }
 import ../simulator { Glare, Scene, Simulator, Sitter }
-import ./fixtures { HeadSpeed, HotPixel, Moves, Percent, Pose, at_rest, examine_scene }
+import ../tests/helpers/fixtures {
+  HeadSpeed, HotPixel, Moves, Percent, Pose, at_rest, examine_scene,
+}
 
 with Camera, Sitter = Simulator()
 

@@ -1,10 +1,10 @@
 // Scenes and shortcuts that several modules' tests share.
 
-import ../camera { Camera, Exposure, Lamp, Pixels, Sensor, Window, window_side }
-import ../simulator { Glare, Scene, Simulator }
-import ./calibration { dot_count, dots }
-import ./frames { Frames, Lighting, Pair }
-import ./point { Point }
+import ../../camera { Camera, Exposure, Lamp, Pixels, Sensor, Window, window_side }
+import ../../simulator { Glare, Scene, Simulator }
+import ../../src/calibration { dot_count, dots }
+import ../../src/frames { Frames, Lighting, Pair }
+import ../../src/point { Point }
 
 // The default head is at (48, 48) of this window, and the pupil is 10 pixels above it.
 pub const around_eye = Window { left: 272, top: 192 }
