@@ -1,26 +1,21 @@
 import bytes
 import math { tau }
-import ./gaze { calibrated_driver, set_head_speed, steady_driver, stop_head_in_glare }
+import ./gaze { calibrated_driver, steady_driver }
 import ./simulator { Glare, Point, Scene, Simulator, Sitter }
-import ./tests/helpers/display { DisplayClosed, coarse_screen, fine_screen, screen }
+import ./tests/helpers/display {
+  DisplayClosed, coarse_screen, fine_screen, lower_right, middle, screen, upper_left,
+}
 import ./tests/helpers/fixtures { Percent }
 import ./tests/helpers/pacer { Pace, Pacer, frame_time }
+import ./tests/helpers/sitter {
+  look_at, look_at_place, open_lid, set_glare, set_head_speed, shut_lid, stop_head,
+}
 
+// These are centered on `upper_left` and `lower_right`.
 const first_target = Target { number: 1, left: 380, top: 220, width: 200, height: 100 }
 const second_target = Target { number: 2, left: 1340, top: 760, width: 200, height: 100 }
 
-const at_first_target = Point(0.25, 0.25)
-const at_middle = Point(0.5, 0.5)
-
 with Camera, Sitter = Simulator()
-
-fn look_at(gaze: Point) { Sitter.set_scene(Scene { gaze }) }
-
-// Unlike `look_at`, this leaves the rest of the scene as it is.
-fn look_at_pixel(pixel: Position) {
-  gaze = Point(F64(pixel.x) / 1920.0, F64(pixel.y) / 1080.0)
-  Sitter.set_scene(Scene { ..Sitter.scene(), gaze })
-}
 
 // A calibrated chooser that has just polled 150 times, with the sitter looking at the middle.
 fn steady_chooser(take targets: List<Target> = [first_target, second_target]) -> Chooser {
@@ -38,7 +33,7 @@ fn Chooser.is_on_first_target(self, report: Report) -> Bool {
 // A chooser whose sitter has looked at target 1 for 100 positions.
 fn dwelling_chooser() -> Chooser {
   var chooser = steady_chooser(), positions = 0
-  look_at(at_first_target)
+  look_at(upper_left)
   while positions < 100 {
     report = chooser.poll()
     positions += Int(chooser.is_on_first_target(report))
@@ -87,18 +82,18 @@ test "a look chooses once, whatever gaps follow it" with Camera, Pace = Pacer() 
   Sitter.blink(200ms)
   chooser.expect_no_dwell(300)
 
-  Sitter.set_scene(Scene { ..Sitter.scene(), lid: 1.0 })
+  shut_lid()
   opens_at = chooser.driver.time() + 1s
   while chooser.driver.time() < opens_at { chooser.expect_no_dwell(1) }
-  look_at(at_first_target)
+  open_lid()
   chooser.expect_no_dwell(300)
 
   Pace.wait(2s)
   chooser.expect_no_dwell(300)
 
-  look_at(at_middle)
+  look_at(middle)
   chooser.expect_no_dwell(50)
-  look_at(at_first_target)
+  look_at(upper_left)
   expect chooser.positions_to_choose() == 151
 }
 
@@ -124,14 +119,14 @@ test "a blink holds a dwell, and adds nothing to it" {
 
 test "a lid that's shut for a second starts a dwell again" {
   var chooser = dwelling_chooser()
-  Sitter.set_scene(Scene { ..Sitter.scene(), lid: 1.0 })
+  shut_lid()
   opens_at = chooser.driver.time() + 1s
   while chooser.driver.time() < opens_at {
     report = chooser.poll()
     expect (chooser.dwell() is not none) == (report.reading == :gap(:blink))
   }
 
-  look_at(at_first_target)
+  open_lid()
   expect chooser.positions_to_choose() == 151
 }
 
@@ -139,7 +134,7 @@ test "glare from both lamps starts a dwell again" {
   var chooser = dwelling_chooser()
   Sitter.set_scene(Scene { ..Sitter.scene(), on_axis_glare: Glare {}, off_axis_glare: Glare {} })
   chooser.expect_no_dwell(20)
-  look_at(at_first_target)
+  set_glare(none)
   expect chooser.positions_to_choose() == 151
 }
 
@@ -151,7 +146,7 @@ test "a camera's fault starts a dwell again, even if a blink follows it" {
 
   Sitter.set_scene(Scene { ..Sitter.scene(), lid: each(0.0, 1.0) })
   chooser.expect_no_dwell(1)
-  look_at(at_first_target)
+  open_lid()
   expect chooser.positions_to_choose() == 151
 }
 
@@ -170,9 +165,9 @@ test "a calibration that fails at once starts a dwell again" {
 test "a pause starts a dwell again, even if every gap is a blink" with Camera, Pace = Pacer() {
   var chooser = dwelling_chooser()
   Pace.wait(150ms)
-  Sitter.set_scene(Scene { ..Sitter.scene(), lid: 1.0 })
+  shut_lid()
   for poll in 0..10 + 11 {
-    if poll == 10 { look_at(at_first_target) }
+    if poll == 10 { open_lid() }
     expect chooser.poll().reading == :gap(:blink) and chooser.dwell() is none
   }
 
@@ -181,14 +176,14 @@ test "a pause starts a dwell again, even if every gap is a blink" with Camera, P
 
 test "with 50 ms before each poll, the 13th position chooses" with Camera, Pace = Pacer() {
   var chooser = steady_chooser()
-  look_at(at_first_target)
+  look_at(upper_left)
   expect chooser.positions_to_choose_with(_ => Pace.wait(50ms)) == 13
 }
 
 test "at 60 ms a frame, the 8th position chooses" with Camera, Pace = Pacer() {
   var chooser = steady_chooser()
   Pace.slow_by(60ms - frame_time)
-  look_at(at_first_target)
+  look_at(upper_left)
   expect chooser.positions_to_choose() == 8
 }
 
@@ -201,9 +196,9 @@ test "a target that appears under the gaze isn't chosen until the sitter has loo
   chooser.set_targets([Target { ..first_target, number: 9 }])
   chooser.expect_no_dwell(1000)
 
-  look_at(at_middle)
+  look_at(middle)
   chooser.expect_no_dwell(50)
-  look_at(at_first_target)
+  look_at(upper_left)
   expect chooser.choices(400) == [9]
 }
 
@@ -219,7 +214,7 @@ test "no fault or calibration ends the wait after a choice" {
 
 test "the same list before every poll keeps a dwell" {
   var chooser = steady_chooser()
-  look_at(at_first_target)
+  look_at(upper_left)
   expect chooser.positions_to_choose_with(polled => polled.set_targets([
     first_target,
     second_target,
@@ -267,7 +262,7 @@ test "the shortest and longest dwell times choose at the 26th and 2,500th positi
   set_time_limit(120s)
   (dwell_time, positions) = each((100ms, 26), (10s, 2500))
   var chooser = steady_chooser([Target { ..first_target, dwell_time }, second_target])
-  look_at(at_first_target)
+  look_at(upper_left)
   expect chooser.positions_to_choose() == positions
 }
 
@@ -276,23 +271,23 @@ const edge_target = Target { number: 1, left: 1820, top: 490, width: 100, height
 test "a look well past the screen doesn't choose a target at its edge" {
   set_time_limit(120s)
   var chooser = steady_chooser([edge_target])
-  look_at(Point(1.1, 0.5))
+  look_at_place(Point(1.1, 0.5))
   expect chooser.choices(500).is_empty()
   expect chooser.driver.pointer is some(pointer) and pointer.x == 1919 and 490 <= pointer.y < 590
 
-  look_at(Point(0.98, 0.5))
+  look_at_place(Point(0.98, 0.5))
   expect chooser.choices(200) == [1]
 
   // It's a look away too, though the pointer moves less than 50 pixels.
-  look_at(Point(1.1, 0.5))
+  look_at_place(Point(1.1, 0.5))
   expect chooser.choices(50).is_empty()
-  look_at(Point(0.98, 0.5))
+  look_at_place(Point(0.98, 0.5))
   expect chooser.choices(200) == [1]
 }
 
 test "no look chooses a target that's just off the screen" {
   var chooser = steady_chooser([Target { ..edge_target, left: 1920 }])
-  look_at(Point(each(0.98, 1.0, 1.03, 1.1), 0.5))
+  look_at_place(Point(each(0.98, 1.0, 1.03, 1.1), 0.5))
   chooser.expect_no_dwell(200)
 }
 
@@ -312,19 +307,20 @@ test "no dwell begins before a calibration, or during one" {
   chooser.expect_no_dwell(200)
   expect chooser.poll().reading is :uncalibrated
 
-  chooser.calibrate(look_at_pixel)
+  chooser.calibrate(look_at)
   expect chooser.dwell() is none
   expect chooser.positions_to_choose() == 26
 }
 
 // Takes a sitter through glances, a blink, glare and a pause, and has `poll` called all the while.
 fn act_out(poll: fn()) {
-  for gaze in [at_first_target, Point(1.1, 0.5), Point(0.75, 0.75)] {
-    look_at(gaze)
+  for pixel in [upper_left, Position { x: 2112, y: 540 }, lower_right] {
+    set_glare(none)
+    look_at(pixel)
     for _ in 0..40 { poll() }
     Sitter.blink(100ms)
     for _ in 0..40 { poll() }
-    Sitter.set_scene(Scene { gaze, on_axis_glare: Glare {} })
+    set_glare(:on_axis)
     Pace.wait(200ms)
     for _ in 0..20 { poll() }
   }
@@ -368,7 +364,7 @@ test "targets as small and close as README.md advises are chosen in turn, in a c
   (pupil_radius, glare) = each((14.0, none), (22.0, some(Glare {})))
   Sitter.set_scene(Scene { pupil_radius })
   var chooser = Chooser(screen)
-  chooser.calibrate(look_at_pixel)
+  chooser.calibrate(look_at)
   Sitter.set_scene(Scene { ..Sitter.scene(), on_axis_glare: glare })
 
   var targets = List<Target>()
@@ -378,7 +374,7 @@ test "targets as small and close as README.md advises are chosen in turn, in a c
 
   chooser.set_targets(targets)
   for target in targets {
-    look_at_pixel(Position { x: target.left + 20, y: target.top + 20 })
+    look_at(Position { x: target.left + 20, y: target.top + 20 })
     expect chooser.choices(200) == [target.number]
   }
 }
@@ -387,13 +383,13 @@ test "a list of thousands of targets is accepted, and the right one is chosen" {
   var targets = List.filled_by(5000, i => Target { ..second_target, number: 2 + i, left: i % 1000 })
   targets.insert(2500, first_target)
   var chooser = steady_chooser(targets)
-  look_at(at_first_target)
+  look_at(upper_left)
   expect chooser.positions_to_choose() == 151
 }
 
 // A steady chooser whose sitter was already looking at (0.25, 0.25) when it was given its targets.
 fn chooser_at_first_target(take targets: List<Target> = [first_target, second_target]) -> Chooser {
-  look_at(at_first_target)
+  look_at(upper_left)
   steady_chooser(targets)
 }
 
@@ -416,12 +412,12 @@ test "a new size cancels a dwell at once, even if it's changed back before the n
 
 test "a new size cancels a dwell that a blink is holding" {
   var chooser = dwelling_chooser()
-  Sitter.set_scene(Scene { ..Sitter.scene(), lid: 1.0 })
+  shut_lid()
   expect chooser.poll().reading == :gap(:blink) and chooser.dwell() is not none
   chooser.set_screen(narrower_screen)
   expect chooser.dwell() is none
 
-  look_at(at_first_target)
+  open_lid()
   expect chooser.positions_to_choose() == 151
 }
 
@@ -430,7 +426,7 @@ test "targets aren't scaled with the size" {
   var chooser = chooser_at_first_target()
   chooser.set_screen(coarse_screen)
   chooser.expect_no_dwell(500)
-  look_at(Point(0.375, 0.375))
+  look_at_place(Point(0.375, 0.375))
   expect chooser.choices(200) == [1]
 }
 
@@ -438,7 +434,7 @@ test "a target that a smaller size leaves off the screen comes back with the old
   set_time_limit(120s)
   var chooser = chooser_at_first_target([second_target])
   chooser.set_screen(coarse_screen)
-  look_at(Point(0.75, 0.75))
+  look_at(lower_right)
   chooser.expect_no_dwell(500)
   chooser.set_screen(screen)
   expect chooser.choices(150).is_empty() and chooser.poll().chosen == 2
@@ -464,7 +460,7 @@ test "a look that chooses a new size doesn't go on to choose what that puts unde
   chooser.set_targets([everywhere])
   chooser.expect_no_dwell(300)
 
-  look_at(at_middle)
+  look_at(middle)
   expect chooser.choices(200) == [9]
 }
 
@@ -483,14 +479,14 @@ test "a look at the pixel that a choice had at the old size is a look away" {
   _ = chooser.positions_to_choose()
   chooser.set_screen(coarse_screen)
   chooser.set_targets([Target { ..first_target, number: 9 }])
-  look_at(Point(0.375, 0.375))
+  look_at_place(Point(0.375, 0.375))
   expect chooser.choices(200) == [9]
 }
 
 // A chooser that's calibrated by nine dots, with the sitter looking right at each.
 fn calibrated_chooser() -> Chooser {
   var chooser = Chooser(screen)
-  chooser.calibrate(look_at_pixel)
+  chooser.calibrate(look_at)
   chooser
 }
 
@@ -509,17 +505,17 @@ test "slow polls choose no target that the gaze jumped over, or had left"
     with Camera, Pace = Pacer() {
   set_time_limit(120s)
   var chooser = calibrated_chooser()
-  look_at_pixel(Position { x: 200, y: 540 })
+  look_at(Position { x: 200, y: 540 })
   _ = chooser.slow_choices(20, 46ms)
   chooser.set_targets([
     Target { number: 1, left: 560, top: 440, width: 800, height: 200, dwell_time: 100ms },
   ])
-  look_at_pixel(Position { x: 1720, y: 540 })
+  look_at(Position { x: 1720, y: 540 })
   expect chooser.slow_choices(40, 46ms).is_empty()
 
-  look_at(at_first_target)
+  look_at(upper_left)
   _ = chooser.slow_choices(20, 90ms)
-  look_at(Point(0.75, 0.75))
+  look_at(lower_right)
   chooser.set_targets([
     Target { number: 2, left: 380, top: 170, width: 200, height: 200, dwell_time: 250ms },
   ])
@@ -552,9 +548,9 @@ test "at any pace, no target is chosen by a look that had ended, or by a jump ov
   polls_before_target: Delay,
 ) with Camera, Pace = Pacer() {
   set_time_limit(120s)
-  look_at(Point(0.008 * F64(from), 0.5))
+  look_at_place(Point(0.008 * F64(from), 0.5))
   var chooser = Chooser { driver: calibrated_driver() }
-  look_at(Point(0.95, 0.5))
+  look_at_place(Point(0.95, 0.5))
   _ = chooser.slow_choices(polls_before_target, 1ms * wait)
 
   chooser.set_targets([Target { ..whole_screen, left: 200, width: 1500, dwell_time: 1ms * dwell }])
@@ -564,7 +560,7 @@ test "at any pace, no target is chosen by a look that had ended, or by a jump ov
 // A chooser that's calibrated by nine dots, and has just polled 150 times at (480, 270).
 fn settled_chooser() -> Chooser {
   var chooser = calibrated_chooser()
-  look_at(at_first_target)
+  look_at(upper_left)
   _ = chooser.choices(150)
   chooser
 }
@@ -586,7 +582,8 @@ test "a head movement before glare doesn't choose the neighboring target" {
   var chooser = settled_chooser()
   set_head_speed(speed)
   _ = chooser.choices(60)
-  stop_head_in_glare()
+  stop_head()
+  set_glare(:on_axis)
   _ = chooser.choices(150)
 
   wanted = Target { number: 1, left: 460, top: 250, width: 40, height: 40 }
@@ -610,8 +607,8 @@ test "while the head sways, one look at a Next button chooses once" {
 test "a head movement isn't a look away at 3840 by 2160" {
   set_time_limit(120s)
   var chooser = Chooser(fine_screen)
-  chooser.calibrate(dot => look_at(Point(F64(dot.x) / 3840.0, F64(dot.y) / 2160.0)))
-  look_at(at_first_target)
+  chooser.calibrate(dot => look_at(dot, fine_screen))
+  look_at(upper_left)
   _ = chooser.choices(150)
 
   button = Target { ..first_target, left: 860, top: 490 }
@@ -621,13 +618,14 @@ test "a head movement isn't a look away at 3840 by 2160" {
   chooser.set_targets([Target { ..button, number: 2 }])
   set_head_speed(Point(700.0, 0.0))
   chooser.expect_no_dwell(60)
-  set_head_speed(Point(0.0, 0.0))
+  stop_head()
   chooser.expect_no_dwell(400)
 }
 
 test "a swaying head isn't a look away with a dim pupil either" {
   set_time_limit(120s)
-  Sitter.set_scene(Scene { gaze: at_first_target, bright_pupil: 70.0 })
+  Sitter.set_scene(Scene { bright_pupil: 70.0 })
+  look_at(upper_left)
   var chooser = steady_chooser([]), chosen = List<Int>()
   for i in 0..500 {
     chooser.set_targets([Target { ..first_target, number: 1 + i / 30, dwell_time: 100ms }])

@@ -4,18 +4,14 @@ import ./simulator { Glare, Scene, Simulator, Sitter }
 import ./tests/helpers/display {
   DisplayClosed, coarse_screen, fine_screen, lower_right, middle, screen, upper_left,
 }
-import ./tests/helpers/fixtures { HotPixel, Moves, Pose, at_rest, offsets_at_dots }
+import ./tests/helpers/fixtures { HotPixel, Moves, Pose, offsets_at_dots }
 import ./tests/helpers/pacer { Pace, Pacer, frame_time }
+import ./tests/helpers/sitter { look_at, look_at_place, set_glare, set_head_speed, stop_head }
 
 // About three quarters of a degree.
 const tolerance = 30.0
 
 with Camera, Sitter = Simulator()
-
-fn look_at(target: Position) {
-  gaze = Point(F64(target.x) / 1920.0, F64(target.y) / 1080.0)
-  Sitter.set_scene(Scene { ..Sitter.scene(), gaze })
-}
 
 fn distance(reading: Reading, target: Position) -> F64 {
   :position(at) = reading else panic("{reading} isn't a position")
@@ -331,15 +327,6 @@ test "the pointer stays put as the head shifts and the lamps switch" {
   }
 }
 
-pub fn set_head_speed(head_speed: Point) {
-  Sitter.set_scene(Scene { ..Sitter.scene(), head_speed })
-}
-
-// Stops the head where it is, just as the on-axis lamp begins to glare.
-pub fn stop_head_in_glare() {
-  Sitter.set_scene(Scene { ..Sitter.scene(), head_speed: origin, on_axis_glare: Glare {} })
-}
-
 type ShortWait = Int where 0 <= it <= 4
 
 test "no head movement passes for a look away, or leaves the pointer off under either glare" (
@@ -363,9 +350,9 @@ test "no head movement passes for a look away, or leaves the pointer off under e
 
   expect seen.all(first => seen.all(second => distance(:position(first), second) <= 50.0))
 
-  Sitter.set_scene(at_rest(Sitter.scene(), none))
+  stop_head()
   var still = calibrated_driver()
-  Sitter.set_scene(at_rest(Sitter.scene(), glaring_lamp))
+  set_glare(glaring_lamp)
   :position(usual) = still.settle() else panic("no position")
   expect distance(driver.settle(), usual) <= tolerance
 }
@@ -376,10 +363,11 @@ test "a head movement doesn't spoil a calibration that follows it under glare" {
   for _ in 0..150 { _ = driver.poll() }
   set_head_speed(Point(500.0, 0.0))
   for _ in 0..60 { _ = driver.poll() }
-  stop_head_in_glare()
+  stop_head()
+  set_glare(:on_axis)
   driver.calibrate(look_at)
 
-  Sitter.set_scene(Scene { ..Sitter.scene(), on_axis_glare: none })
+  set_glare(none)
   look_at(upper_left)
   driver.expect_positions(149)
   driver.expect_positions_near(upper_left, 2900 - 149)
@@ -428,7 +416,7 @@ test "a reflection that's half off the sensor doesn't throw the pointer" {
   for _ in 0..110 { _ = driver.poll() }
   expect distance(driver.settle(), target) <= tolerance
 
-  Sitter.set_scene(Scene { ..Sitter.scene(), head_speed: Point(0.0, 40.0) })
+  set_head_speed(Point(0.0, 40.0))
   for _ in 0..80 {
     reading = driver.poll()
     expect reading is :gap(_) or distance(reading, target) <= tolerance
@@ -460,7 +448,7 @@ test "faint glare or a resting lid on a small pupil's rim does no more than READ
   Sitter.set_scene(Scene { pupil_radius: scene.pupil_radius })
   var driver = Driver(screen)
   driver.calibrate(look_at)
-  Sitter.set_scene(Scene { ..Sitter.scene(), gaze: scene.gaze })
+  look_at_place(scene.gaze)
   driver.expect_positions(150)
   before = driver.pointer else panic("no pointer")
 
@@ -701,15 +689,10 @@ test "whatever the timing, a poll has a position just if twelve samples follow t
 // A driver that's calibrated by nine dots, and has just polled 150 times at (0.25, 0.25).
 fn driver_calibrated_at(size: Screen) -> Driver {
   var driver = Driver(size)
-  driver.calibrate(dot => look_at_pixel_of(size, dot))
+  driver.calibrate(dot => look_at(dot, size))
   look_at(upper_left)
   driver.expect_positions(150)
   driver
-}
-
-fn look_at_pixel_of(size: Screen, pixel: Position) {
-  gaze = Point(F64(pixel.x) / F64(size.width), F64(pixel.y) / F64(size.height))
-  Sitter.set_scene(Scene { gaze })
 }
 
 test "a new size takes effect at the very next poll, with no frame read and no gap" {
@@ -764,7 +747,7 @@ test "a driver with no calibration still has none, and shows its dots at the new
 
   driver.calibrate(dot => {
     shown.push((dot.x, dot.y))
-    look_at_pixel_of(coarse_screen, dot)
+    look_at(dot, coarse_screen)
   })
 
   expect shown == [
@@ -829,7 +812,7 @@ fn outcomes_of(
       match spell.mishap {
         :nothing => {}
         :blink => Sitter.blink(20ms)
-        :glare => Sitter.set_scene(Scene { ..Sitter.scene(), on_axis_glare: Glare {} })
+        :glare => set_glare(:on_axis)
         :pause => Pace.wait(150ms)
         :fault => {
           Camera.capture.answer_next(:failed)

@@ -1,8 +1,9 @@
 import ../camera { Camera, Exposure, Lamp, Pixels, Window }
 import ../simulator { Glare, Scene, Simulator, Sitter }
 import ../tests/helpers/fixtures {
-  HeadSpeed, HotPixel, Moves, Percent, Pose, at_rest, examine_scene,
+  HeadSpeed, HotPixel, Moves, Percent, Pose, examine_scene, with_glare,
 }
+import ../tests/helpers/sitter { set_glare, set_head_speed, stop_head }
 
 with Camera, Sitter = Simulator()
 
@@ -90,7 +91,7 @@ test "a small pupil stays in sight when its reflections are at the sensor's edge
     (Lamp.off_axis, Point(4.26, 475.0), Point(0.255, 0.475), 9.42),
   )
 
-  Sitter.set_scene(Scene { ..glaring(lamp), head, gaze, pupil_radius })
+  Sitter.set_scene(with_glare(Scene { head, gaze, pupil_radius }, lamp))
   var tracker = Tracker(Camera.sensor())
   for _ in 0..12 { _ = tracker.sample() }
   for _ in 0..20 { expect tracker.sample().sight is :offset(_) }
@@ -180,13 +181,6 @@ test "the smallest pupil is found where four tiles meet" {
   }
 }
 
-fn glaring(lamp: Lamp, glare: Glare = Glare {}) -> Scene {
-  match lamp {
-    :on_axis => Scene { on_axis_glare: glare }
-    :off_axis => Scene { off_axis_glare: glare }
-  }
-}
-
 fn times_lit(lamp: Lamp) -> Int { Camera.capture.calls.count(call => call.args.lamp == lamp) }
 
 test "a lamp that glares is rested without a gap, and comes back when the glare has gone" {
@@ -194,7 +188,7 @@ test "a lamp that glares is rested without a gap, and comes back when the glare 
   var tracker = Tracker(Camera.sensor())
   for _ in 0..2 { expect tracker.sees_eye() }
 
-  Sitter.set_scene(glaring(lamp))
+  set_glare(lamp)
   lit_before = times_lit(lamp)
   for _ in 0..100 { expect tracker.sees_eye() }
   expect times_lit(lamp) == lit_before + 2  // Once to meet the glare, and once more after 250 ms.
@@ -206,8 +200,8 @@ test "a lamp that glares is rested without a gap, and comes back when the glare 
 
 test "glare may jump from one lamp to the other, and from both it's a gap" {
   var tracker = Tracker(Camera.sensor())
-  for scene in [Scene {}, Scene {}, glaring(:on_axis), glaring(:off_axis), glaring(:on_axis)] {
-    Sitter.set_scene(scene)
+  for lamp in [none, none, some(Lamp.on_axis), some(Lamp.off_axis), some(Lamp.on_axis)] {
+    set_glare(lamp)
     expect tracker.sees_eye()
   }
 
@@ -216,7 +210,7 @@ test "glare may jump from one lamp to the other, and from both it's a gap" {
 }
 
 test "a lamp that glares when it takes over is rested in its turn" {
-  Sitter.set_scene(glaring(:on_axis))
+  set_glare(:on_axis)
   var tracker = Tracker(Camera.sensor())
   expect tracker.sample().sight is :offset(_) and tracker.lamps.lighting is :off_axis_only
 
@@ -225,7 +219,7 @@ test "a lamp that glares when it takes over is rested in its turn" {
 }
 
 test "an eye is found behind glare that's wider than the window" {
-  Sitter.set_scene(glaring(each(Lamp.all), Glare { radius: 90.0 }))
+  Sitter.set_scene(with_glare(Scene {}, each(Lamp.all), Glare { radius: 90.0 }))
   var tracker = Tracker(Camera.sensor())
   for _ in 0..12 { _ = tracker.sample() }
   expect tracker.sample().sight is :offset(_)
@@ -240,7 +234,7 @@ test "a dim pupil is found though the white of the eye stands out more" {
 test "glare that's too faint to saturate is escaped by a search, and stays escaped" {
   var tracker = Tracker(Camera.sensor())
   expect tracker.sees_eye()
-  Sitter.set_scene(glaring(:off_axis, Glare { offset: Point(-10.0, -14.0), radius: -1.0 }))
+  Sitter.set_scene(Scene { off_axis_glare: Glare { offset: Point(-10.0, -14.0), radius: -1.0 } })
   expect tracker.sample().sight == :gap(:blink)
   expect tracker.finds_eye(110)
   for _ in 0..70 { expect tracker.sees_eye() }
@@ -307,11 +301,7 @@ data Speck { lamp: Lamp, across: Nearby, down: Nearby, strength: Percent }
 
 fn Speck.in_scene(self, scene: Scene) -> Scene {
   offset = scene.reflection(@lamp).minus(scene.head).plus(Point.of_pixel(@across, @down))
-  glare = Glare { offset, radius: -4.0 + 0.07 * F64(@strength) }
-  match @lamp {
-    :on_axis => Scene { ..scene, on_axis_glare: glare }
-    :off_axis => Scene { ..scene, off_axis_glare: glare }
-  }
+  with_glare(scene, @lamp, Glare { offset, radius: -4.0 + 0.07 * F64(@strength) })
 }
 
 // Takes some samples, and expects each to be a gap or the offset that the eye truly has.
@@ -347,7 +337,7 @@ test "faint glare beside a small pupil doesn't stretch it" {
 
 // Expects a hot pixel to cost no sample, and to leave the offsets as they were without it.
 fn expect_harmless_hot_pixel(scene: Scene, hot_pixel: HotPixel) {
-  Sitter.set_scene(at_rest(scene, none))
+  Sitter.set_scene(with_glare(scene, none))
   var tracker = Tracker(Camera.sensor())
   expect tracker.finds_eye(8, tolerance: 1.0) and tracker.sees_eye(tolerance: 1.0)
 
@@ -362,7 +352,10 @@ fn expect_harmless_hot_pixel(scene: Scene, hot_pixel: HotPixel) {
 
 test "no pixel around the only usable reflection does harm by being hot" {
   (lamp, x) = each((Lamp.off_axis, 320), (Lamp.on_axis, 329))
-  expect_harmless_hot_pixel(glaring(lamp), HotPixel(x + each(-4..=4), 240 + each(-4..=4)))
+  expect_harmless_hot_pixel(
+    with_glare(Scene {}, lamp),
+    HotPixel(x + each(-4..=4), 240 + each(-4..=4)),
+  )
 }
 
 test "a hot pixel on a small pupil's outline doesn't hide it" {
@@ -378,7 +371,10 @@ test "no hot pixel by a reflection does harm, whichever lamp glares" (
   down: Nearby,
 ) {
   x = if beside is :on_axis { 320 } else { 329 }
-  expect_harmless_hot_pixel(at_rest(pose.scene(), glaring_lamp), HotPixel(x + across, 241 + down))
+  expect_harmless_hot_pixel(
+    with_glare(pose.scene(), glaring_lamp),
+    HotPixel(x + across, 241 + down),
+  )
 }
 
 // Where the tracker puts the pupil, once it has had a few samples to find it.
@@ -413,13 +409,13 @@ test "a head that has never been still gives the usual offset once it stops, whi
   _ = moved.settled_pupil()
   moved.cornea = Cornea()  // It keeps the eye in view, but forgets what the still head taught it.
   for move in moves {
-    Sitter.set_scene(Scene { ..Sitter.scene(), head_speed: move.speed() })
+    set_head_speed(move.speed())
     for _ in 0..move.samples { _ = moved.sample() }
   }
 
-  Sitter.set_scene(at_rest(Sitter.scene(), none))
+  stop_head()
   _ = still.settled_pupil()
-  Sitter.set_scene(at_rest(Sitter.scene(), glaring_lamp))
+  set_glare(glaring_lamp)
   :offset(usual) = still.sample().sight else panic("no eye")
   expect moved.sample().sight is :offset(offset) and offset.distance_to(usual) < 0.5
 }
@@ -428,7 +424,7 @@ type PupilBrightness = Int where 70 <= it <= 190
 
 // The mean offset of some samples, while the head moves.
 fn Tracker.offset_at_speed(edit self, head_speed: Point) -> Point {
-  Sitter.set_scene(Scene { ..Sitter.scene(), head_speed })
+  set_head_speed(head_speed)
   point.mean(List.filled_by(8, _ => {
     :offset(offset) = @sample().sight else panic("no eye")
     offset

@@ -58,6 +58,15 @@ pub fn Pose.scene(self) -> Scene {
   }
 }
 
+// The same scene with glare from one lamp and not the other, or from neither.
+pub fn with_glare(scene: Scene, lamp: Lamp?, glare: Glare = Glare {}) -> Scene {
+  Scene {
+    ..scene,
+    on_axis_glare: if lamp == :on_axis { glare } else { none },
+    off_axis_glare: if lamp == :off_axis { glare } else { none },
+  }
+}
+
 // Has one pixel of the sensor read 255 in every frame.
 pub type HotPixel { x: Int, y: Int }
 
@@ -91,13 +100,3 @@ pub data Move { across: HeadSpeed, down: HeadSpeed, samples: MoveLength }
 pub type Moves = List<Move> where 1 <= it.size <= 2
 
 pub fn Move.speed(self) -> Point { Point.of_pixel(@across, @down) }
-
-// The same scene with a still head, and with one lamp glaring, or neither.
-pub fn at_rest(scene: Scene, glaring: Lamp?) -> Scene {
-  Scene {
-    ..scene,
-    head_speed: Point(0.0, 0.0),
-    on_axis_glare: if glaring == :on_axis { Glare {} } else { none },
-    off_axis_glare: if glaring == :off_axis { Glare {} } else { none },
-  }
-}
