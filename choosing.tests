@@ -1,6 +1,6 @@
 import bytes
 import math { tau }
-import ./gaze { calibrated_driver, steady_driver }
+import ./gaze { preset_driver, preset_driver_looking_at }
 import ./simulator { Glare, Point, Scene, Simulator, Sitter }
 import ./tests/helpers/display {
   DisplayClosed, coarse_screen, fine_screen, lower_right, middle, screen, upper_left,
@@ -17,10 +17,28 @@ const second_target = Target { number: 2, left: 1340, top: 760, width: 200, heig
 
 with Camera, Sitter = Simulator()
 
-// A calibrated chooser that has just polled 150 times, with the sitter looking at the middle.
-fn steady_chooser(take targets: List<Target> = [first_target, second_target]) -> Chooser {
-  var chooser = Chooser { driver: steady_driver() }
+// A chooser that has just shown the nine dots, with the sitter looking right at each.
+fn nine_dot_chooser(size: Screen = screen) -> Chooser {
+  var chooser = Chooser(size)
+  chooser.calibrate(dot => look_at(dot, size))
+  chooser
+}
+
+// This and the next have then polled a steady look 150 times. The targets come only after that.
+fn preset_chooser_looking_at(
+  pixel: Position,
+  take targets: List<Target> = [first_target, second_target],
+) -> Chooser {
+  var chooser = Chooser { driver: preset_driver_looking_at(pixel) }
   chooser.set_targets(targets)
+  chooser
+}
+
+// The pixel is one of the usual screen, whatever the chooser's size.
+fn nine_dot_chooser_looking_at(pixel: Position, size: Screen = screen) -> Chooser {
+  var chooser = nine_dot_chooser(size)
+  look_at(pixel)
+  _ = chooser.choices(150)
   chooser
 }
 
@@ -32,7 +50,7 @@ fn Chooser.is_on_first_target(self, report: Report) -> Bool {
 
 // A chooser whose sitter has looked at target 1 for 100 positions.
 fn dwelling_chooser() -> Chooser {
-  var chooser = steady_chooser(), positions = 0
+  var chooser = preset_chooser_looking_at(middle), positions = 0
   look_at(upper_left)
   while positions < 100 {
     report = chooser.poll()
@@ -175,13 +193,13 @@ test "a pause starts a dwell again, even if every gap is a blink" with Camera, P
 }
 
 test "with 50 ms before each poll, the 13th position chooses" with Camera, Pace = Pacer() {
-  var chooser = steady_chooser()
+  var chooser = preset_chooser_looking_at(middle)
   look_at(upper_left)
   expect chooser.positions_to_choose_with(_ => Pace.wait(50ms)) == 13
 }
 
 test "at 60 ms a frame, the 8th position chooses" with Camera, Pace = Pacer() {
-  var chooser = steady_chooser()
+  var chooser = preset_chooser_looking_at(middle)
   Pace.slow_by(60ms - frame_time)
   look_at(upper_left)
   expect chooser.positions_to_choose() == 8
@@ -213,7 +231,7 @@ test "no fault or calibration ends the wait after a choice" {
 }
 
 test "the same list before every poll keeps a dwell" {
-  var chooser = steady_chooser()
+  var chooser = preset_chooser_looking_at(middle)
   look_at(upper_left)
   expect chooser.positions_to_choose_with(polled => polled.set_targets([
     first_target,
@@ -261,7 +279,8 @@ test "a target that moves by a pixel starts its dwell again" {
 test "the shortest and longest dwell times choose at the 26th and 2,500th positions" {
   set_time_limit(120s)
   (dwell_time, positions) = each((100ms, 26), (10s, 2500))
-  var chooser = steady_chooser([Target { ..first_target, dwell_time }, second_target])
+  var chooser =
+    preset_chooser_looking_at(middle, [Target { ..first_target, dwell_time }, second_target])
   look_at(upper_left)
   expect chooser.positions_to_choose() == positions
 }
@@ -270,7 +289,7 @@ const edge_target = Target { number: 1, left: 1820, top: 490, width: 100, height
 
 test "a look well past the screen doesn't choose a target at its edge" {
   set_time_limit(120s)
-  var chooser = steady_chooser([edge_target])
+  var chooser = preset_chooser_looking_at(middle, [edge_target])
   look_at_place(Point(1.1, 0.5))
   expect chooser.choices(500).is_empty()
   expect chooser.driver.pointer is some(pointer) and pointer.x == 1919 and 490 <= pointer.y < 590
@@ -286,7 +305,7 @@ test "a look well past the screen doesn't choose a target at its edge" {
 }
 
 test "no look chooses a target that's just off the screen" {
-  var chooser = steady_chooser([Target { ..edge_target, left: 1920 }])
+  var chooser = preset_chooser_looking_at(middle, [Target { ..edge_target, left: 1920 }])
   look_at_place(Point(each(0.98, 1.0, 1.03, 1.1), 0.5))
   chooser.expect_no_dwell(200)
 }
@@ -330,7 +349,7 @@ test "a chooser gives a plain driver's readings and pointer, at its last frames'
   set_time_limit(120s)
   var plain = List<(Reading, Position?, Duration?)>(), reported = copy plain, choices = List<Int>()
   with Camera, Sitter = Simulator(), Camera, Pace = Pacer() {
-    var driver = steady_driver()
+    var driver = preset_driver_looking_at(middle)
     act_out(() => {
       reading = driver.poll()
       plain.push((reading, driver.pointer, Pace.times().last()))
@@ -338,11 +357,8 @@ test "a chooser gives a plain driver's readings and pointer, at its last frames'
   }
 
   with Camera, Sitter = Simulator(), Camera, Pace = Pacer() {
-    var chooser = steady_chooser([first_target, second_target].map(target => Target {
-      ..target,
-      dwell_time: 100ms,
-    }))
-
+    targets = [first_target, second_target].map(target => Target { ..target, dwell_time: 100ms })
+    var chooser = preset_chooser_looking_at(middle, targets)
     act_out(() => {
       report = chooser.poll()
       reported.push((report.reading, chooser.driver.pointer, report.time))
@@ -354,7 +370,7 @@ test "a chooser gives a plain driver's readings and pointer, at its last frames'
 }
 
 test "a chooser with no targets has room for little but its driver" {
-  chooser = steady_chooser([])
+  chooser = preset_chooser_looking_at(middle, [])
   size = bytes.memory_size(chooser) else panic("a chooser can't be measured")
   expect size < 2 * 96 * 96 + 96 * 96 / 3
 }
@@ -363,8 +379,7 @@ test "targets as small and close as README.md advises are chosen in turn, in a c
   set_time_limit(120s)
   (pupil_radius, glare) = each((14.0, none), (22.0, some(Glare {})))
   Sitter.set_scene(Scene { pupil_radius })
-  var chooser = Chooser(screen)
-  chooser.calibrate(look_at)
+  var chooser = nine_dot_chooser()
   Sitter.set_scene(Scene { ..Sitter.scene(), on_axis_glare: glare })
 
   var targets = List<Target>()
@@ -382,26 +397,20 @@ test "targets as small and close as README.md advises are chosen in turn, in a c
 test "a list of thousands of targets is accepted, and the right one is chosen" {
   var targets = List.filled_by(5000, i => Target { ..second_target, number: 2 + i, left: i % 1000 })
   targets.insert(2500, first_target)
-  var chooser = steady_chooser(targets)
+  var chooser = preset_chooser_looking_at(middle, targets)
   look_at(upper_left)
   expect chooser.positions_to_choose() == 151
 }
 
-// A steady chooser whose sitter was already looking at (0.25, 0.25) when it was given its targets.
-fn chooser_at_first_target(take targets: List<Target> = [first_target, second_target]) -> Chooser {
-  look_at(upper_left)
-  steady_chooser(targets)
-}
-
 test "the same size before every poll keeps a dwell" {
-  var chooser = chooser_at_first_target()
+  var chooser = preset_chooser_looking_at(upper_left)
   expect chooser.positions_to_choose_with(polled => polled.set_screen(screen)) == 151
 }
 
 const narrower_screen = Screen { width: 1900, height: 1080 }
 
 test "a new size cancels a dwell at once, even if it's changed back before the next poll" {
-  var chooser = chooser_at_first_target()
+  var chooser = preset_chooser_looking_at(upper_left)
   expect chooser.choices(100).is_empty() and chooser.dwell()?.gathered == 396_198us
   chooser.set_screen(narrower_screen)
   expect chooser.driver.screen == narrower_screen and chooser.dwell() is none
@@ -423,7 +432,7 @@ test "a new size cancels a dwell that a blink is holding" {
 
 test "targets aren't scaled with the size" {
   set_time_limit(120s)
-  var chooser = chooser_at_first_target()
+  var chooser = preset_chooser_looking_at(upper_left)
   chooser.set_screen(coarse_screen)
   chooser.expect_no_dwell(500)
   look_at_place(Point(0.375, 0.375))
@@ -432,7 +441,7 @@ test "targets aren't scaled with the size" {
 
 test "a target that a smaller size leaves off the screen comes back with the old size" {
   set_time_limit(120s)
-  var chooser = chooser_at_first_target([second_target])
+  var chooser = preset_chooser_looking_at(upper_left, [second_target])
   chooser.set_screen(coarse_screen)
   look_at(lower_right)
   chooser.expect_no_dwell(500)
@@ -443,7 +452,7 @@ test "a target that a smaller size leaves off the screen comes back with the old
 test "a target's reach is 30 pixels of the current size" {
   // The look is near (160, 90), where 30 of the old pixels would be 10.
   (left, is_in_reach) = each((180, true), (200, false))
-  var chooser = chooser_at_first_target([Target { ..first_target, left, top: 40 }])
+  var chooser = preset_chooser_looking_at(upper_left, [Target { ..first_target, left, top: 40 }])
   chooser.set_screen(Screen { width: 640, height: 360 })
   _ = chooser.poll()
   expect (chooser.dwell() is not none) == is_in_reach
@@ -454,7 +463,7 @@ const everywhere = Target { number: 9, left: 0, top: 0, width: 10_000, height: 1
 
 test "a look that chooses a new size doesn't go on to choose what that puts under it" {
   set_time_limit(120s)
-  var chooser = chooser_at_first_target()
+  var chooser = preset_chooser_looking_at(upper_left)
   _ = chooser.positions_to_choose()
   chooser.set_screen(each(coarse_screen, fine_screen, Screen { width: 1024, height: 768 }))
   chooser.set_targets([everywhere])
@@ -466,7 +475,7 @@ test "a look that chooses a new size doesn't go on to choose what that puts unde
 
 test "one look doesn't choose its target again after other sizes, however small" {
   set_time_limit(120s)
-  var chooser = chooser_at_first_target()
+  var chooser = preset_chooser_looking_at(upper_left)
   _ = chooser.positions_to_choose()
   for size in [coarse_screen, screen, Screen { width: 1, height: 1 }, fine_screen, screen] {
     chooser.set_screen(size)
@@ -475,19 +484,12 @@ test "one look doesn't choose its target again after other sizes, however small"
 }
 
 test "a look at the pixel that a choice had at the old size is a look away" {
-  var chooser = chooser_at_first_target()
+  var chooser = preset_chooser_looking_at(upper_left)
   _ = chooser.positions_to_choose()
   chooser.set_screen(coarse_screen)
   chooser.set_targets([Target { ..first_target, number: 9 }])
   look_at_place(Point(0.375, 0.375))
   expect chooser.choices(200) == [9]
-}
-
-// A chooser that's calibrated by nine dots, with the sitter looking right at each.
-fn calibrated_chooser() -> Chooser {
-  var chooser = Chooser(screen)
-  chooser.calibrate(look_at)
-  chooser
 }
 
 // The choices of some polls, with a wait before each.
@@ -504,7 +506,7 @@ fn Chooser.slow_choices(edit self, polls: Size, wait: Duration) -> List<Int> {
 test "slow polls choose no target that the gaze jumped over, or had left"
     with Camera, Pace = Pacer() {
   set_time_limit(120s)
-  var chooser = calibrated_chooser()
+  var chooser = nine_dot_chooser()
   look_at(Position { x: 200, y: 540 })
   _ = chooser.slow_choices(20, 46ms)
   chooser.set_targets([
@@ -525,7 +527,7 @@ test "slow polls choose no target that the gaze jumped over, or had left"
 test "a dwell takes eight positions, and its time stops at the dwell time"
     with Camera, Pace = Pacer() {
   (wait, dwell_time, polls) = each((46ms, 100ms, 8), (0ms, 100ms, 26), (90ms, 600ms, 8))
-  var chooser = chooser_at_first_target([])
+  var chooser = preset_chooser_looking_at(upper_left, [])
   _ = chooser.slow_choices(20, wait)
   chooser.set_targets([Target { ..first_target, dwell_time }])
   for earlier in 0..polls - 1 {
@@ -549,20 +551,12 @@ test "at any pace, no target is chosen by a look that had ended, or by a jump ov
 ) with Camera, Pace = Pacer() {
   set_time_limit(120s)
   look_at_place(Point(0.008 * F64(from), 0.5))
-  var chooser = Chooser { driver: calibrated_driver() }
+  var chooser = Chooser { driver: preset_driver() }
   look_at_place(Point(0.95, 0.5))
   _ = chooser.slow_choices(polls_before_target, 1ms * wait)
 
   chooser.set_targets([Target { ..whole_screen, left: 200, width: 1500, dwell_time: 1ms * dwell }])
   expect chooser.slow_choices(12, 1ms * wait).is_empty() and chooser.dwell() is none
-}
-
-// A chooser that's calibrated by nine dots, and has just polled 150 times at (480, 270).
-fn settled_chooser() -> Chooser {
-  var chooser = calibrated_chooser()
-  look_at(upper_left)
-  _ = chooser.choices(150)
-  chooser
 }
 
 // The choices of some polls, each of which has to be a position within 30 pixels of (480, 270).
@@ -579,7 +573,7 @@ fn Chooser.accurate_choices(edit self, polls: Size) -> List<Int> {
 test "a head movement before glare doesn't choose the neighboring target" {
   set_time_limit(120s)
   speed = each(Point(350.0, 0.0), Point(700.0, 0.0), Point(-700.0, 0.0), Point(0.0, 700.0))
-  var chooser = settled_chooser()
+  var chooser = nine_dot_chooser_looking_at(upper_left)
   set_head_speed(speed)
   _ = chooser.choices(60)
   stop_head()
@@ -594,7 +588,7 @@ test "a head movement before glare doesn't choose the neighboring target" {
 test "while the head sways, one look at a Next button chooses once" {
   set_time_limit(120s)
   top_speed = each(Point(700.0, 0.0), Point(0.0, 700.0))
-  var chooser = settled_chooser(), chosen = List<Int>()
+  var chooser = nine_dot_chooser_looking_at(upper_left), chosen = List<Int>()
   for i in 0..2500 {
     chooser.set_targets([Target { ..first_target, number: 1 + i / 250 }])
     set_head_speed(top_speed.times((tau * F64(i) / 250.0).cos()))
@@ -606,11 +600,7 @@ test "while the head sways, one look at a Next button chooses once" {
 
 test "a head movement isn't a look away at 3840 by 2160" {
   set_time_limit(120s)
-  var chooser = Chooser(fine_screen)
-  chooser.calibrate(dot => look_at(dot, fine_screen))
-  look_at(upper_left)
-  _ = chooser.choices(150)
-
+  var chooser = nine_dot_chooser_looking_at(upper_left, fine_screen)
   button = Target { ..first_target, left: 860, top: 490 }
   chooser.set_targets([button])
   expect chooser.choices(200) == [1]
@@ -625,8 +615,7 @@ test "a head movement isn't a look away at 3840 by 2160" {
 test "a swaying head isn't a look away with a dim pupil either" {
   set_time_limit(120s)
   Sitter.set_scene(Scene { bright_pupil: 70.0 })
-  look_at(upper_left)
-  var chooser = steady_chooser([]), chosen = List<Int>()
+  var chooser = preset_chooser_looking_at(upper_left, []), chosen = List<Int>()
   for i in 0..500 {
     chooser.set_targets([Target { ..first_target, number: 1 + i / 30, dwell_time: 100ms }])
     set_head_speed(Point(0.0, 700.0 * (tau * F64(i) / 50.0).cos()))

@@ -24,12 +24,36 @@ fn Driver.settle(edit self) -> Reading {
   @poll()
 }
 
-// A driver that's calibrated from the simulator's true offsets, which is far quicker than by dots.
-pub fn calibrated_driver(size: Screen = screen) -> Driver {
+// A driver whose calibration is preset from the simulator's true offsets, which is far quicker than
+// showing the dots. It has just given its first position.
+pub fn preset_driver(size: Screen = screen) -> Driver {
   var driver = Driver(size)
   offsets = offsets_at_dots(gaze => Scene { gaze, head: origin }.pupil())
   driver.calibration = Calibration.fit(offsets)
   expect driver.settle() is :position(_)
+  driver
+}
+
+// A driver that has just shown the nine dots, with the sitter looking right at each.
+fn nine_dot_driver(size: Screen = screen) -> Driver {
+  var driver = Driver(size)
+  driver.calibrate(dot => look_at(dot, size))
+  driver
+}
+
+// This and the next have then given 150 positions of a steady look.
+pub fn preset_driver_looking_at(pixel: Position) -> Driver {
+  look_at(pixel)
+  var driver = preset_driver()
+  driver.expect_positions(150)
+  driver
+}
+
+// The pixel is one of the usual screen, whatever the driver's size.
+fn nine_dot_driver_looking_at(pixel: Position, size: Screen = screen) -> Driver {
+  var driver = nine_dot_driver(size)
+  look_at(pixel)
+  driver.expect_positions(150)
   driver
 }
 
@@ -55,7 +79,7 @@ test "after nine dots, the pointer goes where the eye looks" {
 
 test "a calibration that the eye doesn't follow fails, and keeps the one before" {
   set_time_limit(120s)
-  var driver = calibrated_driver()
+  var driver = preset_driver()
   expect driver.calibrate(_ => {}, patience: 1s) fails CalibrationFailure.no_steady_look(Position {
     x: 192,
     y: 108,
@@ -200,7 +224,7 @@ test "a steady look beside one dot fails the calibration, and there's still no p
 }
 
 test "a calibration passes on a failure of the camera or of the display" {
-  var driver = calibrated_driver()
+  var driver = preset_driver()
   expect driver.calibrate(_ => fail DisplayClosed {}) fails DisplayClosed {}
   Camera.capture.answer_next(:failed)
   expect driver.calibrate(look_at) fails CameraFault.no_frame
@@ -228,8 +252,7 @@ test "once a calibration has begun with one lamp, the other can't shift the offs
 test "a calibration that fails under the other lamp doesn't shift the one before" {
   set_time_limit(120s)
   Sitter.set_scene(Scene { on_axis_glare: Glare {} })
-  var driver = Driver(screen)
-  driver.calibrate(look_at)
+  var driver = nine_dot_driver()
 
   Sitter.set_scene(Scene { off_axis_glare: Glare {} })
   expect driver.poll() == :gap(:glare)
@@ -244,8 +267,7 @@ test "a calibration that fails under the other lamp doesn't shift the one before
 test "a sitter whose glare has moved to the other lamp can calibrate again" {
   set_time_limit(120s)
   Sitter.set_scene(Scene { on_axis_glare: Glare {} })
-  var driver = Driver(screen)
-  driver.calibrate(look_at)
+  var driver = nine_dot_driver()
 
   Sitter.set_scene(Scene { off_axis_glare: Glare {} })
   driver.calibrate(look_at, patience: 2s)
@@ -257,14 +279,14 @@ test "a blink is one gap, and neither its start nor its end disturbs the pointer
   set_time_limit(120s)
   look_at(each(middle, Position { x: 100, y: 100 }, Position { x: 1000, y: 1000 }))
   length = each(100ms, 400ms)
-  var driver = calibrated_driver()
+  var driver = preset_driver()
   driver.expect_harmless_blink(length)
 }
 
 test "a blink behind either lamp's glare is one gap too" {
   set_time_limit(120s)
   scene = each(Scene { on_axis_glare: Glare {} }, Scene { off_axis_glare: Glare {} })
-  var driver = calibrated_driver()
+  var driver = preset_driver()
   Sitter.set_scene(scene)
   expect distance(driver.settle(), middle) <= tolerance
 
@@ -274,7 +296,7 @@ test "a blink behind either lamp's glare is one gap too" {
 
 test "a lid drags a small pupil's center a little, but not the pointer" {
   set_time_limit(120s)
-  var driver = calibrated_driver()
+  var driver = preset_driver()
   pose = Pose { across: 8, down: 8, shift: 14, radius: 8 }
   Sitter.set_scene(Scene { ..pose.scene(), on_axis_glare: Glare {} })
   expect driver.settle() is :position(_)
@@ -308,7 +330,7 @@ test "after a long blink, the pointer comes back to where it stood" {
     each((18.0, Position { x: 160, y: 420 }), (9.4, Position { x: 326, y: 486 }))
 
   Sitter.set_scene(Scene { pupil_radius })
-  var driver = driver_looking_at(target)
+  var driver = nine_dot_driver_looking_at(target)
   before = driver.pointer else panic("no pointer")
 
   Sitter.blink(800ms)
@@ -320,7 +342,7 @@ test "after a long blink, the pointer comes back to where it stood" {
 }
 
 test "the pointer stays put as the head shifts and the lamps switch" {
-  var driver = calibrated_driver()
+  var driver = preset_driver()
   for scene in [Scene {}, Scene { on_axis_glare: Glare {} }, Scene { off_axis_glare: Glare {} }] {
     Sitter.set_scene(Scene { ..scene, head: Sitter.scene().head, head_speed: Point(70.0, -40.0) })
     for _ in 0..40 { expect distance(driver.poll(), middle) <= tolerance }
@@ -337,7 +359,7 @@ test "no head movement passes for a look away, or leaves the pointer off under e
 ) with Camera, Pace = Pacer() {
   set_time_limit(120s)
   Sitter.set_scene(pose.scene())
-  var driver = calibrated_driver(), seen = List<Position>()
+  var driver = preset_driver(), seen = List<Position>()
   for move in moves {
     for _ in 0..move.samples {
       // The simulated head only moves during frames, so it's moved through the wait here.
@@ -351,7 +373,7 @@ test "no head movement passes for a look away, or leaves the pointer off under e
   expect seen.all(first => seen.all(second => distance(:position(first), second) <= 50.0))
 
   stop_head()
-  var still = calibrated_driver()
+  var still = preset_driver()
   set_glare(glaring_lamp)
   :position(usual) = still.settle() else panic("no position")
   expect distance(driver.settle(), usual) <= tolerance
@@ -374,21 +396,12 @@ test "a head movement doesn't spoil a calibration that follows it under glare" {
 }
 
 test "a speck of glare that touches a reflection doesn't throw the pointer" {
-  var driver = calibrated_driver()
+  var driver = preset_driver()
   target = Position { x: 400, y: 200 }
   Sitter.set_scene(Scene { on_axis_glare: Glare { offset: Point(2.0, 3.0), radius: 0.5 } })
   look_at(target)
   for _ in 0..60 { _ = driver.poll() }
   expect distance(driver.poll(), target) <= tolerance
-}
-
-// A driver that's calibrated by nine dots, and has just polled a steady look 150 times.
-fn driver_looking_at(target: Position) -> Driver {
-  var driver = Driver(screen)
-  driver.calibrate(look_at)
-  look_at(target)
-  driver.expect_positions(150)
-  driver
 }
 
 fn Driver.expect_positions_near(edit self, target: Position, polls: Size) {
@@ -397,7 +410,7 @@ fn Driver.expect_positions_near(edit self, target: Position, polls: Size) {
 
 test "under glare, a hot pixel by the other lamp's reflection doesn't stop the pointer" {
   set_time_limit(120s)
-  var driver = driver_looking_at(middle)
+  var driver = nine_dot_driver_looking_at(middle)
   Sitter.set_scene(Scene { off_axis_glare: Glare {} })
 
   // The second of these touches the reflection.
@@ -407,7 +420,7 @@ test "under glare, a hot pixel by the other lamp's reflection doesn't stop the p
 }
 
 test "a reflection that's half off the sensor doesn't throw the pointer" {
-  var driver = calibrated_driver()
+  var driver = preset_driver()
   target = Position { x: 960, y: 108 }
   look_at(target)
 
@@ -425,7 +438,7 @@ test "a reflection that's half off the sensor doesn't throw the pointer" {
 
 test "faint glare that hides the pupil only at times doesn't keep an open eye in a blink" {
   set_time_limit(120s)
-  var driver = calibrated_driver()
+  var driver = preset_driver()
   target = Position { x: 1050, y: 255 }
   glare = Glare { offset: Point(-6.0, -14.2), radius: -3.6 }
   Sitter.set_scene(Scene { off_axis_glare: glare, pupil_radius: 10.4 })
@@ -446,8 +459,7 @@ test "faint glare or a resting lid on a small pupil's rim does no more than READ
   )
 
   Sitter.set_scene(Scene { pupil_radius: scene.pupil_radius })
-  var driver = Driver(screen)
-  driver.calibrate(look_at)
+  var driver = nine_dot_driver()
   look_at_place(scene.gaze)
   driver.expect_positions(150)
   before = driver.pointer else panic("no pointer")
@@ -459,7 +471,7 @@ test "faint glare or a resting lid on a small pupil's rim does no more than READ
 }
 
 test "a gaze beyond the screen stops at its edge" {
-  var driver = calibrated_driver()
+  var driver = preset_driver()
   look_at(Position { x: 2100, y: -100 })
   expect driver.settle() == :position(Position { x: 1919, y: 0 })
 
@@ -468,7 +480,7 @@ test "a gaze beyond the screen stops at its edge" {
 }
 
 test "a camera's fault leaves the pointer, and the driver carries on afterward" {
-  var driver = calibrated_driver()
+  var driver = preset_driver()
   pointer = driver.pointer
   Camera.capture.answer_next(each(:failed, :timed_out))
   expect driver.poll() fails :no_frame
@@ -477,19 +489,12 @@ test "a camera's fault leaves the pointer, and the driver carries on afterward" 
 }
 
 test "a camera's fault in the middle of a blink doesn't make the eye lost" {
-  var driver = calibrated_driver()
+  var driver = preset_driver()
   pointer = driver.pointer
   Sitter.set_scene(Scene { lid: 1.0 })
   Camera.capture.answer_next(:failed)
   expect driver.poll() fails :no_frame
   expect driver.poll() == :gap(:blink) and driver.pointer == pointer
-}
-
-// A calibrated driver that has just polled a steady eye 150 times.
-pub fn steady_driver() -> Driver {
-  var driver = calibrated_driver()
-  driver.expect_positions(150)
-  driver
 }
 
 fn Driver.expect_positions(edit self, polls: Size) {
@@ -502,8 +507,7 @@ fn Driver.expect_lost(edit self, polls: Size) {
 }
 
 test "a look from before a pause isn't reported after it" with Camera, Pace = Pacer() {
-  look_at(upper_left)
-  var driver = steady_driver()
+  var driver = preset_driver_looking_at(upper_left)
   Pace.wait(2s)
   look_at(lower_right)
   driver.expect_lost(11)
@@ -511,20 +515,20 @@ test "a look from before a pause isn't reported after it" with Camera, Pace = Pa
 }
 
 test "exactly 100 ms between two polls' frames is no pause" with Camera, Pace = Pacer() {
-  var driver = steady_driver()
+  var driver = preset_driver_looking_at(middle)
   Pace.wait(100ms - frame_time)
   driver.expect_positions(21)
 }
 
 test "anything over 100 ms between two polls' frames is a pause" with Camera, Pace = Pacer() {
-  var driver = steady_driver()
+  var driver = preset_driver_looking_at(middle)
   Pace.wait(each(100_001us, 101ms) - frame_time)
   driver.expect_lost(11)
   driver.expect_positions(1)
 }
 
 test "short waits don't add up to a pause" with Camera, Pace = Pacer() {
-  var driver = steady_driver()
+  var driver = preset_driver_looking_at(middle)
   for _ in 0..60 {
     Pace.wait(50ms)
     driver.expect_positions(1)
@@ -532,13 +536,13 @@ test "short waits don't add up to a pause" with Camera, Pace = Pacer() {
 }
 
 test "a slow camera's frames don't add up to a pause" with Camera, Pace = Pacer() {
-  var driver = steady_driver()
+  var driver = preset_driver_looking_at(middle)
   Pace.slow_by(60ms - frame_time)
   driver.expect_positions(60)
 }
 
 test "a second pause starts the count again" with Camera, Pace = Pacer() {
-  var driver = steady_driver()
+  var driver = preset_driver_looking_at(middle)
   Pace.wait(500ms)
   driver.expect_lost(6)
   Pace.wait(500ms)
@@ -553,7 +557,7 @@ test "a shut eye or glare keeps its reason after a pause" with Camera, Pace = Pa
     (Scene { on_axis_glare: Glare {}, off_axis_glare: Glare {} }, 2s, Gap.glare),
   )
 
-  var driver = steady_driver()
+  var driver = preset_driver_looking_at(middle)
   pointer = driver.pointer
   Pace.wait(pause)
   Sitter.set_scene(scene)
@@ -567,7 +571,7 @@ test "a shut eye or glare keeps its reason after a pause" with Camera, Pace = Pa
 }
 
 test "the driver notes a poll's time, and a pause that a blink hides" with Camera, Pace = Pacer() {
-  var driver = calibrated_driver()
+  var driver = preset_driver()
   Sitter.set_scene(Scene { lid: 1.0 })
   for wait in [0ms, 150ms, 50ms] {
     Pace.wait(wait)
@@ -597,7 +601,7 @@ test "a pause is a gap before a calibration too, and right after one" with Camer
 
 test "a calibration that gives up at once doesn't hide a pause" with Camera, Pace = Pacer() {
   look_at(upper_left)
-  var driver = calibrated_driver()
+  var driver = preset_driver()
   expect driver.calibrate(_ => {
     Pace.wait(2s)
     look_at(lower_right)
@@ -641,7 +645,7 @@ test "whatever the timing, a poll has a position just if twelve samples follow t
   turns: Turns,
 ) with Camera, Sitter = Simulator(window_lag: lag), Camera, Pace = Pacer() {
   set_time_limit(120s)
-  var driver = calibrated_driver(), target = middle
+  var driver = preset_driver(), target = middle
   var model = PauseModel { frames_seen: Pace.times().size }
   for turn in turns {
     // The eye only moves during a pause, so no position may be anywhere but on its target.
@@ -686,18 +690,9 @@ test "whatever the timing, a poll has a position just if twelve samples follow t
   }
 }
 
-// A driver that's calibrated by nine dots, and has just polled 150 times at (0.25, 0.25).
-fn driver_calibrated_at(size: Screen) -> Driver {
-  var driver = Driver(size)
-  driver.calibrate(dot => look_at(dot, size))
-  look_at(upper_left)
-  driver.expect_positions(150)
-  driver
-}
-
 test "a new size takes effect at the very next poll, with no frame read and no gap" {
   set_time_limit(120s)
-  var driver = driver_calibrated_at(screen)
+  var driver = nine_dot_driver_looking_at(upper_left)
   frames_read = Camera.capture.calls.size
   driver.set_screen(coarse_screen)
   expect driver.screen == coarse_screen and Camera.capture.calls.size == frames_read
@@ -710,7 +705,7 @@ test "a new size takes effect at the very next poll, with no frame read and no g
 
 test "a size of another shape fills the same glass" {
   set_time_limit(120s)
-  var driver = driver_calibrated_at(screen)
+  var driver = nine_dot_driver_looking_at(upper_left)
   driver.set_screen(Screen { width: 1024, height: 768 })
   Sitter.set_scene(Scene { gaze: Point(0.25, 0.75) })
   driver.expect_positions(99)
@@ -728,13 +723,13 @@ fn Driver.follow_blink_and_glance(edit self) -> List<Reading> {
 
 test "after a change, the readings are those of a driver that was calibrated at the new size" {
   set_time_limit(120s)
-  var driver = driver_calibrated_at(screen)
+  var driver = nine_dot_driver_looking_at(upper_left)
   driver.set_screen(fine_screen)
   readings = driver.follow_blink_and_glance()
   expect readings.has(:gap(:blink))
 
   with Camera, Sitter = Simulator() {
-    var other = driver_calibrated_at(fine_screen)
+    var other = nine_dot_driver_looking_at(upper_left, fine_screen)
     expect other.follow_blink_and_glance() == readings
   }
 }
@@ -765,7 +760,7 @@ test "a driver with no calibration still has none, and shows its dots at the new
 
 test "the pointer keeps its place on the glass through any sizes, even in a blink" {
   look_at(lower_right)
-  var driver = calibrated_driver()
+  var driver = preset_driver()
   before = driver.pointer
   Sitter.set_scene(Scene { lid: 1.0 })
   expect driver.poll() == :gap(:blink)
@@ -784,7 +779,7 @@ test "the pointer keeps its place on the glass through any sizes, even in a blin
 
 test "a pointer at the screen's edge is at the edge of every size" {
   look_at(Position { x: 2100, y: -100 })
-  var driver = calibrated_driver()
+  var driver = preset_driver()
   size = each(coarse_screen, fine_screen, Screen { width: Int.max_value(), height: 1 })
   driver.set_screen(size)
   edge = Position { x: size.width - 1, y: 0 }
@@ -806,7 +801,7 @@ fn outcomes_of(
 ) -> List<(Screen, Reading, Position?)> {
   var outcomes = List<(Screen, Reading, Position?)>()
   with Camera, Sitter = Simulator(), Camera, Pace = Pacer() {
-    var driver = calibrated_driver(made_at)
+    var driver = preset_driver(made_at)
     for spell in spells {
       Sitter.set_scene(spell.pose.scene())
       match spell.mishap {
@@ -843,7 +838,7 @@ test "whatever the sizes and gaps, a driver reports what one that was made at th
 }
 
 test "a driver has room for two windows of pixels, and for little else" {
-  size = bytes.memory_size(calibrated_driver()) else panic("a driver can't be measured")
+  size = bytes.memory_size(preset_driver()) else panic("a driver can't be measured")
   window_size = 96 * 96
 
   // The rest, such as the filter and the calibration, takes less than a third of a window.
