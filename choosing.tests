@@ -1,10 +1,11 @@
 import bytes
 import math { tau }
-import ./gaze { preset_driver, preset_driver_looking_at }
+import ./gaze { preset_driver }
 import ./simulator { Glare, Point, Scene, Simulator, Sitter }
 import ./tests/helpers/display {
   DisplayClosed, coarse_screen, fine_screen, lower_right, middle, screen, upper_left,
 }
+import ./tests/helpers/drivers { preset_driver_looking_at }
 import ./tests/helpers/fixtures { Percent }
 import ./tests/helpers/pacer { Pace, Pacer, frame_time }
 import ./tests/helpers/sitter {

@@ -4,25 +4,15 @@ import ./simulator { Glare, Scene, Simulator, Sitter }
 import ./tests/helpers/display {
   DisplayClosed, coarse_screen, fine_screen, lower_right, middle, screen, upper_left,
 }
+import ./tests/helpers/drivers {
+  distance, expect_positions, expect_positions_near, nine_dot_driver, nine_dot_driver_looking_at,
+  preset_driver_looking_at, settle, tolerance,
+}
 import ./tests/helpers/fixtures { HotPixel, Moves, Pose, offsets_at_dots }
 import ./tests/helpers/pacer { Pace, Pacer, frame_time }
 import ./tests/helpers/sitter { look_at, look_at_place, set_glare, set_head_speed, stop_head }
 
-// About three quarters of a degree.
-const tolerance = 30.0
-
 with Camera, Sitter = Simulator()
-
-fn distance(reading: Reading, target: Position) -> F64 {
-  :position(at) = reading else panic("{reading} isn't a position")
-  Point.of_pixel(at.x - target.x, at.y - target.y).length()
-}
-
-// The reading once the filter holds only new samples.
-fn Driver.settle(edit self) -> Reading {
-  for _ in 0..11 { _ = @poll() }
-  @poll()
-}
 
 // A driver whose calibration is preset from the simulator's true offsets, which is far quicker than
 // showing the dots. It has just given its first position.
@@ -30,37 +20,14 @@ pub fn preset_driver(size: Screen = screen) -> Driver {
   var driver = Driver(size)
   offsets = offsets_at_dots(gaze => Scene { gaze, head: origin }.pupil())
   driver.calibration = Calibration.fit(offsets)
-  expect driver.settle() is :position(_)
-  driver
-}
-
-// A driver that has just shown the nine dots, with the sitter looking right at each.
-fn nine_dot_driver(size: Screen = screen) -> Driver {
-  var driver = Driver(size)
-  driver.calibrate(dot => look_at(dot, size))
-  driver
-}
-
-// This and the next have then given 150 positions of a steady look.
-pub fn preset_driver_looking_at(pixel: Position) -> Driver {
-  look_at(pixel)
-  var driver = preset_driver()
-  driver.expect_positions(150)
-  driver
-}
-
-// The pixel is one of the usual screen, whatever the driver's size.
-fn nine_dot_driver_looking_at(pixel: Position, size: Screen = screen) -> Driver {
-  var driver = nine_dot_driver(size)
-  look_at(pixel)
-  driver.expect_positions(150)
+  expect settle(edit driver) is :position(_)
   driver
 }
 
 test "after nine dots, the pointer goes where the eye looks" {
   set_time_limit(120s)
   var driver = Driver(screen)
-  expect driver.settle() is :uncalibrated and driver.pointer is none
+  expect settle(edit driver) is :uncalibrated and driver.pointer is none
 
   // The sitter blinks at each dot, and the on-axis lamp glares for the top row.
   driver.calibrate(dot => {
@@ -72,7 +39,7 @@ test "after nine dots, the pointer goes where the eye looks" {
   for x in [30, 500, 1300, 1890] {
     for y in [30, 400, 1050] {
       look_at(Position { x, y })
-      expect distance(driver.settle(), Position { x, y }) <= tolerance
+      expect distance(settle(edit driver), Position { x, y }) <= tolerance
     }
   }
 }
@@ -98,7 +65,7 @@ fn camera_time() -> Duration {
 test "the dots go clockwise from the top left, after the middle, and each takes 900 ms" {
   set_time_limit(120s)
   var driver = Driver(screen), shown = List<(Int, Int)>(), times = List<Duration>()
-  _ = driver.settle()
+  _ = settle(edit driver)
   driver.calibrate(dot => {
     shown.push((dot.x, dot.y))
     times.push(camera_time())
@@ -139,7 +106,7 @@ Director is Camera {
 // How long the middle dot takes, with cues that are timed from when it appears.
 fn time_at_middle_dot(cues: [(Duration, Scene)]) -> Duration {
   var driver = Driver(screen)
-  _ = driver.settle()
+  _ = settle(edit driver)
   start = camera_time()
   with Camera = Director { cues: cues.map(((time, scene)) => (start + time, scene)) } {
     offset = driver.wait_for_fixation(none, 10s) else panic("no steady look")
@@ -162,7 +129,7 @@ test "a blink only pauses a dot's count" {
 test "a dot waits ten seconds for the eye, or as long as it's told to" {
   set_time_limit(120s)
   var driver = Driver(screen)
-  _ = driver.settle()
+  _ = settle(edit driver)
   Sitter.set_scene(Scene { lid: 1.0 })
 
   // A sample takes 66 ms during a search, and one may fall at each end of the wait.
@@ -220,7 +187,7 @@ test "a steady look beside one dot fails the calibration, and there's still no p
   expect driver.calibrate(
     dot => look_at(if dot == middle { beside } else { dot })
   ) fails CalibrationFailure.looks_disagree
-  expect driver.settle() is :uncalibrated and driver.pointer is none
+  expect settle(edit driver) is :uncalibrated and driver.pointer is none
 }
 
 test "a calibration passes on a failure of the camera or of the display" {
@@ -228,7 +195,7 @@ test "a calibration passes on a failure of the camera or of the display" {
   expect driver.calibrate(_ => fail DisplayClosed {}) fails DisplayClosed {}
   Camera.capture.answer_next(:failed)
   expect driver.calibrate(look_at) fails CameraFault.no_frame
-  expect distance(driver.settle(), middle) <= tolerance
+  expect distance(settle(edit driver), middle) <= tolerance
 }
 
 test "once a calibration has begun with one lamp, the other can't shift the offsets" {
@@ -246,7 +213,7 @@ test "once a calibration has begun with one lamp, the other can't shift the offs
   }, patience: 1s) fails CalibrationFailure.no_steady_look(Position { x: 192, y: 108 })
 
   // The driver is ready to try again, with that other lamp.
-  expect driver.settle() is :uncalibrated
+  expect settle(edit driver) is :uncalibrated
 }
 
 test "a calibration that fails under the other lamp doesn't shift the one before" {
@@ -272,7 +239,7 @@ test "a sitter whose glare has moved to the other lamp can calibrate again" {
   Sitter.set_scene(Scene { off_axis_glare: Glare {} })
   driver.calibrate(look_at, patience: 2s)
   look_at(middle)
-  expect distance(driver.settle(), middle) <= tolerance
+  expect distance(settle(edit driver), middle) <= tolerance
 }
 
 test "a blink is one gap, and neither its start nor its end disturbs the pointer" {
@@ -288,7 +255,7 @@ test "a blink behind either lamp's glare is one gap too" {
   scene = each(Scene { on_axis_glare: Glare {} }, Scene { off_axis_glare: Glare {} })
   var driver = preset_driver()
   Sitter.set_scene(scene)
-  expect distance(driver.settle(), middle) <= tolerance
+  expect distance(settle(edit driver), middle) <= tolerance
 
   // The rested lamp is tried again in the middle of the longer blink.
   driver.expect_harmless_blink(each(100ms, 400ms))
@@ -299,7 +266,7 @@ test "a lid drags a small pupil's center a little, but not the pointer" {
   var driver = preset_driver()
   pose = Pose { across: 8, down: 8, shift: 14, radius: 8 }
   Sitter.set_scene(Scene { ..pose.scene(), on_axis_glare: Glare {} })
-  expect driver.settle() is :position(_)
+  expect settle(edit driver) is :position(_)
   driver.expect_harmless_blink(each(340ms, 360ms, 380ms))
 }
 
@@ -375,8 +342,8 @@ test "no head movement passes for a look away, or leaves the pointer off under e
   stop_head()
   var still = preset_driver()
   set_glare(glaring_lamp)
-  :position(usual) = still.settle() else panic("no position")
-  expect distance(driver.settle(), usual) <= tolerance
+  :position(usual) = settle(edit still) else panic("no position")
+  expect distance(settle(edit driver), usual) <= tolerance
 }
 
 test "a head movement doesn't spoil a calibration that follows it under glare" {
@@ -391,8 +358,8 @@ test "a head movement doesn't spoil a calibration that follows it under glare" {
 
   set_glare(none)
   look_at(upper_left)
-  driver.expect_positions(149)
-  driver.expect_positions_near(upper_left, 2900 - 149)
+  expect_positions(edit driver, 149)
+  expect_positions_near(edit driver, upper_left, 2900 - 149)
 }
 
 test "a speck of glare that touches a reflection doesn't throw the pointer" {
@@ -404,10 +371,6 @@ test "a speck of glare that touches a reflection doesn't throw the pointer" {
   expect distance(driver.poll(), target) <= tolerance
 }
 
-fn Driver.expect_positions_near(edit self, target: Position, polls: Size) {
-  for _ in 0..polls { expect distance(@poll(), target) <= tolerance }
-}
-
 test "under glare, a hot pixel by the other lamp's reflection doesn't stop the pointer" {
   set_time_limit(120s)
   var driver = nine_dot_driver_looking_at(middle)
@@ -415,7 +378,7 @@ test "under glare, a hot pixel by the other lamp's reflection doesn't stop the p
 
   // The second of these touches the reflection.
   with Camera = each(HotPixel(317, 237), HotPixel(323, 241)) {
-    driver.expect_positions_near(middle, 2500)
+    expect_positions_near(edit driver, middle, 2500)
   }
 }
 
@@ -427,7 +390,7 @@ test "a reflection that's half off the sensor doesn't throw the pointer" {
   // The head sinks until its reflections have left the sensor, while the pupil is still on it.
   Sitter.set_scene(Scene { ..Sitter.scene(), head: Point(320.0, 470.0), pupil_radius: 12.0 })
   for _ in 0..110 { _ = driver.poll() }
-  expect distance(driver.settle(), target) <= tolerance
+  expect distance(settle(edit driver), target) <= tolerance
 
   set_head_speed(Point(0.0, 40.0))
   for _ in 0..80 {
@@ -461,7 +424,7 @@ test "faint glare or a resting lid on a small pupil's rim does no more than READ
   Sitter.set_scene(Scene { pupil_radius: scene.pupil_radius })
   var driver = nine_dot_driver()
   look_at_place(scene.gaze)
-  driver.expect_positions(150)
+  expect_positions(edit driver, 150)
   before = driver.pointer else panic("no pointer")
 
   Sitter.set_scene(scene)
@@ -473,7 +436,7 @@ test "faint glare or a resting lid on a small pupil's rim does no more than READ
 test "a gaze beyond the screen stops at its edge" {
   var driver = preset_driver()
   look_at(Position { x: 2100, y: -100 })
-  expect driver.settle() == :position(Position { x: 1919, y: 0 })
+  expect settle(edit driver) == :position(Position { x: 1919, y: 0 })
 
   reached = screens.unbounded_position_at(screen, driver.place else panic("no position"))
   expect distance(:position(reached), Position { x: 2100, y: -100 }) <= tolerance
@@ -485,7 +448,7 @@ test "a camera's fault leaves the pointer, and the driver carries on afterward" 
   Camera.capture.answer_next(each(:failed, :timed_out))
   expect driver.poll() fails :no_frame
   expect driver.poll() == :gap(:lost) and driver.pointer == pointer
-  expect distance(driver.settle(), middle) <= tolerance
+  expect distance(settle(edit driver), middle) <= tolerance
 }
 
 test "a camera's fault in the middle of a blink doesn't make the eye lost" {
@@ -495,10 +458,6 @@ test "a camera's fault in the middle of a blink doesn't make the eye lost" {
   Camera.capture.answer_next(:failed)
   expect driver.poll() fails :no_frame
   expect driver.poll() == :gap(:blink) and driver.pointer == pointer
-}
-
-fn Driver.expect_positions(edit self, polls: Size) {
-  for _ in 0..polls { expect @poll() is :position(_) }
 }
 
 fn Driver.expect_lost(edit self, polls: Size) {
@@ -517,28 +476,28 @@ test "a look from before a pause isn't reported after it" with Camera, Pace = Pa
 test "exactly 100 ms between two polls' frames is no pause" with Camera, Pace = Pacer() {
   var driver = preset_driver_looking_at(middle)
   Pace.wait(100ms - frame_time)
-  driver.expect_positions(21)
+  expect_positions(edit driver, 21)
 }
 
 test "anything over 100 ms between two polls' frames is a pause" with Camera, Pace = Pacer() {
   var driver = preset_driver_looking_at(middle)
   Pace.wait(each(100_001us, 101ms) - frame_time)
   driver.expect_lost(11)
-  driver.expect_positions(1)
+  expect_positions(edit driver, 1)
 }
 
 test "short waits don't add up to a pause" with Camera, Pace = Pacer() {
   var driver = preset_driver_looking_at(middle)
   for _ in 0..60 {
     Pace.wait(50ms)
-    driver.expect_positions(1)
+    expect_positions(edit driver, 1)
   }
 }
 
 test "a slow camera's frames don't add up to a pause" with Camera, Pace = Pacer() {
   var driver = preset_driver_looking_at(middle)
   Pace.slow_by(60ms - frame_time)
-  driver.expect_positions(60)
+  expect_positions(edit driver, 60)
 }
 
 test "a second pause starts the count again" with Camera, Pace = Pacer() {
@@ -547,7 +506,7 @@ test "a second pause starts the count again" with Camera, Pace = Pacer() {
   driver.expect_lost(6)
   Pace.wait(500ms)
   driver.expect_lost(11)
-  driver.expect_positions(1)
+  expect_positions(edit driver, 1)
 }
 
 test "a shut eye or glare keeps its reason after a pause" with Camera, Pace = Pacer() {
@@ -567,7 +526,7 @@ test "a shut eye or glare keeps its reason after a pause" with Camera, Pace = Pa
   Pace.wait(150ms)
   Sitter.set_scene(Scene {})
   driver.expect_lost(11)
-  driver.expect_positions(1)
+  expect_positions(edit driver, 1)
 }
 
 test "the driver notes a poll's time, and a pause that a blink hides" with Camera, Pace = Pacer() {
@@ -583,7 +542,7 @@ test "the driver notes a poll's time, and a pause that a blink hides" with Camer
 test "a pause is a gap before a calibration too, and right after one" with Camera, Pace = Pacer() {
   set_time_limit(120s)
   var driver = Driver(screen)
-  expect driver.settle() is :uncalibrated
+  expect settle(edit driver) is :uncalibrated
   Pace.wait(2s)
   driver.expect_lost(11)
   expect driver.poll() is :uncalibrated
@@ -596,7 +555,7 @@ test "a pause is a gap before a calibration too, and right after one" with Camer
   Pace.wait(2s)
   driver.expect_lost(11)
   expect driver.pointer is none
-  driver.expect_positions(1)
+  expect_positions(edit driver, 1)
 }
 
 test "a calibration that gives up at once doesn't hide a pause" with Camera, Pace = Pacer() {
@@ -699,7 +658,7 @@ test "a new size takes effect at the very next poll, with no frame read and no g
   expect distance(driver.poll(), Position { x: 320, y: 180 }) <= 10.0
 
   look_at(lower_right)
-  driver.expect_positions(99)
+  expect_positions(edit driver, 99)
   expect distance(driver.poll(), Position { x: 960, y: 540 }) <= 15.0
 }
 
@@ -708,7 +667,7 @@ test "a size of another shape fills the same glass" {
   var driver = nine_dot_driver_looking_at(upper_left)
   driver.set_screen(Screen { width: 1024, height: 768 })
   Sitter.set_scene(Scene { gaze: Point(0.25, 0.75) })
-  driver.expect_positions(99)
+  expect_positions(edit driver, 99)
   expect distance(driver.poll(), Position { x: 256, y: 576 }) <= 15.0
 }
 
@@ -738,7 +697,7 @@ test "a driver with no calibration still has none, and shows its dots at the new
   set_time_limit(120s)
   var driver = Driver(screen), shown = List<(Int, Int)>()
   driver.set_screen(coarse_screen)
-  expect driver.settle() is :uncalibrated and driver.pointer is none
+  expect settle(edit driver) is :uncalibrated and driver.pointer is none
 
   driver.calibrate(dot => {
     shown.push((dot.x, dot.y))
