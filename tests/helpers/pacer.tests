@@ -1,4 +1,4 @@
-// A camera whose clock a test can run ahead, as if the caller or the camera were slow.
+// Reads the camera's clock, and runs it ahead, as if the caller or the camera were slow.
 
 import ../../camera { Camera, Exposure, Lamp, Pixels, Window }
 
@@ -38,3 +38,10 @@ pub Pacer is Camera {
 
 // How long the simulator takes to read a close-up.
 pub const frame_time = 2001us
+
+// The time of the camera's latest frame.
+pub fn camera_time() -> Duration {
+  :captured(exposure) =
+    Camera.capture.calls[Camera.capture.calls.size - 1].result else panic("no frame")
+  exposure.time
+}
