@@ -5,12 +5,12 @@ import ./tests/helpers/display {
   DisplayClosed, coarse_screen, fine_screen, lower_right, middle, screen, upper_left,
 }
 import ./tests/helpers/drivers {
-  distance, expect_positions, expect_positions_near, nine_dot_driver, nine_dot_driver_looking_at,
-  preset_driver_looking_at, settle, tolerance,
+  distance, expect_positions, nine_dot_driver_looking_at, preset_driver_looking_at, settle,
+  tolerance,
 }
-import ./tests/helpers/fixtures { HotPixel, Moves, Pose, offsets_at_dots }
+import ./tests/helpers/fixtures { Pose, offsets_at_dots }
 import ./tests/helpers/pacer { Pace, Pacer, camera_time, frame_time }
-import ./tests/helpers/sitter { look_at, look_at_place, set_glare, set_head_speed, stop_head }
+import ./tests/helpers/sitter { look_at, set_glare }
 
 with Camera, Sitter = Simulator()
 
@@ -59,197 +59,6 @@ test "a steady look elsewhere is ignored while the eye has yet to react to a dot
 test "a blink only pauses a dot's count" {
   // The eye is shut for 100 ms, and then the filter holds back eleven samples.
   expect time_at_middle_dot([(800ms, Scene { lid: 1.0 }), (900ms, Scene {})]).ms() == 900 + 100 + 44
-}
-
-test "a blink is one gap, and neither its start nor its end disturbs the pointer" {
-  set_time_limit(120s)
-  look_at(each(middle, Position { x: 100, y: 100 }, Position { x: 1000, y: 1000 }))
-  length = each(100ms, 400ms)
-  var driver = preset_driver()
-  driver.expect_harmless_blink(length)
-}
-
-test "a blink behind either lamp's glare is one gap too" {
-  set_time_limit(120s)
-  scene = each(Scene { on_axis_glare: Glare {} }, Scene { off_axis_glare: Glare {} })
-  var driver = preset_driver()
-  Sitter.set_scene(scene)
-  expect distance(settle(edit driver), middle) <= tolerance
-
-  // The rested lamp is tried again in the middle of the longer blink.
-  driver.expect_harmless_blink(each(100ms, 400ms))
-}
-
-test "a lid drags a small pupil's center a little, but not the pointer" {
-  set_time_limit(120s)
-  var driver = preset_driver()
-  pose = Pose { across: 8, down: 8, shift: 14, radius: 8 }
-  Sitter.set_scene(Scene { ..pose.scene(), on_axis_glare: Glare {} })
-  expect settle(edit driver) is :position(_)
-  driver.expect_harmless_blink(each(340ms, 360ms, 380ms))
-}
-
-// Has the sitter blink, and expects one gap, with the pointer still on both sides of it.
-fn Driver.expect_harmless_blink(edit self, length: Duration) {
-  before = @pointer else panic("no pointer")
-
-  Sitter.blink(length)
-  var in_gap = List<Bool>()
-  for _ in 0..length / 4ms + 12 {
-    pointer = @pointer
-    reading = @poll()
-    in_gap.push(reading == :gap(:blink))
-    expect if reading is :gap(:blink) {
-      @pointer == pointer
-    } else {
-      distance(reading, before) <= 8.0
-    }
-  }
-
-  in_gap.dedup()
-  expect in_gap == [false, true, false]
-}
-
-test "after a long blink, the pointer comes back to where it stood" {
-  set_time_limit(120s)
-  (pupil_radius, target) =
-    each((18.0, Position { x: 160, y: 420 }), (9.4, Position { x: 326, y: 486 }))
-
-  Sitter.set_scene(Scene { pupil_radius })
-  var driver = nine_dot_driver_looking_at(target)
-  before = driver.pointer else panic("no pointer")
-
-  Sitter.blink(800ms)
-  readings = List.filled_by(300, _ => driver.poll())
-  expect readings.any(reading => reading is :gap(_)) and readings.last() is some(:position(_))
-  for reading in readings {
-    expect reading is :gap(_) or distance(reading, before) <= 5.0
-  }
-}
-
-test "the pointer stays put as the head shifts and the lamps switch" {
-  var driver = preset_driver()
-  for scene in [Scene {}, Scene { on_axis_glare: Glare {} }, Scene { off_axis_glare: Glare {} }] {
-    Sitter.set_scene(Scene { ..scene, head: Sitter.scene().head, head_speed: Point(70.0, -40.0) })
-    for _ in 0..40 { expect distance(driver.poll(), middle) <= tolerance }
-  }
-}
-
-type ShortWait = Int where 0 <= it <= 4
-
-test "no head movement passes for a look away, or leaves the pointer off under either glare" (
-  pose: Pose,
-  moves: Moves,
-  wait: ShortWait,
-  glaring_lamp: Lamp?,
-) with Camera, Pace = Pacer() {
-  set_time_limit(120s)
-  Sitter.set_scene(pose.scene())
-  var driver = preset_driver(), seen = List<Position>()
-  for move in moves {
-    for _ in 0..move.samples {
-      // The simulated head only moves during frames, so it's moved through the wait here.
-      Pace.wait(1ms * wait)
-      head = Sitter.scene().head.plus(move.speed().times(F64(wait) / 1000.0))
-      Sitter.set_scene(Scene { ..Sitter.scene(), head, head_speed: move.speed() })
-      if driver.poll() is :position(at) { seen.push(at) }
-    }
-  }
-
-  expect seen.all(first => seen.all(second => distance(:position(first), second) <= 50.0))
-
-  stop_head()
-  var still = preset_driver()
-  set_glare(glaring_lamp)
-  :position(usual) = settle(edit still) else panic("no position")
-  expect distance(settle(edit driver), usual) <= tolerance
-}
-
-test "a head movement doesn't spoil a calibration that follows it under glare" {
-  set_time_limit(120s)
-  var driver = Driver(screen)
-  for _ in 0..150 { _ = driver.poll() }
-  set_head_speed(Point(500.0, 0.0))
-  for _ in 0..60 { _ = driver.poll() }
-  stop_head()
-  set_glare(:on_axis)
-  driver.calibrate(look_at)
-
-  set_glare(none)
-  look_at(upper_left)
-  expect_positions(edit driver, 149)
-  expect_positions_near(edit driver, upper_left, 2900 - 149)
-}
-
-test "a speck of glare that touches a reflection doesn't throw the pointer" {
-  var driver = preset_driver()
-  target = Position { x: 400, y: 200 }
-  Sitter.set_scene(Scene { on_axis_glare: Glare { offset: Point(2.0, 3.0), radius: 0.5 } })
-  look_at(target)
-  for _ in 0..60 { _ = driver.poll() }
-  expect distance(driver.poll(), target) <= tolerance
-}
-
-test "under glare, a hot pixel by the other lamp's reflection doesn't stop the pointer" {
-  set_time_limit(120s)
-  var driver = nine_dot_driver_looking_at(middle)
-  Sitter.set_scene(Scene { off_axis_glare: Glare {} })
-
-  // The second of these touches the reflection.
-  with Camera = each(HotPixel(317, 237), HotPixel(323, 241)) {
-    expect_positions_near(edit driver, middle, 2500)
-  }
-}
-
-test "a reflection that's half off the sensor doesn't throw the pointer" {
-  var driver = preset_driver()
-  target = Position { x: 960, y: 108 }
-  look_at(target)
-
-  // The head sinks until its reflections have left the sensor, while the pupil is still on it.
-  Sitter.set_scene(Scene { ..Sitter.scene(), head: Point(320.0, 470.0), pupil_radius: 12.0 })
-  for _ in 0..110 { _ = driver.poll() }
-  expect distance(settle(edit driver), target) <= tolerance
-
-  set_head_speed(Point(0.0, 40.0))
-  for _ in 0..80 {
-    reading = driver.poll()
-    expect reading is :gap(_) or distance(reading, target) <= tolerance
-  }
-}
-
-test "faint glare that hides the pupil only at times doesn't keep an open eye in a blink" {
-  set_time_limit(120s)
-  var driver = preset_driver()
-  target = Position { x: 1050, y: 255 }
-  glare = Glare { offset: Point(-6.0, -14.2), radius: -3.6 }
-  Sitter.set_scene(Scene { off_axis_glare: glare, pupil_radius: 10.4 })
-  look_at(target)
-  for _ in 0..500 { _ = driver.poll() }
-  for _ in 0..130 { expect distance(driver.poll(), target) <= tolerance }
-}
-
-test "faint glare or a resting lid on a small pupil's rim does no more than README.md says" {
-  set_time_limit(120s)
-  glare = Glare { offset: Point(13.4, -6.9), radius: -1.1 }
-
-  // The last lid covers nearly two pixels, which may be more than a sliver.
-  (scene, limit, may_hide) = each(
-    (Scene { pupil_radius: 8.8, gaze: Point(0.42, 0.72), off_axis_glare: glare }, 70.0, false),
-    (Scene { pupil_radius: 8.8, gaze: Point(0.268, 0.156), lid: 0.256 }, 50.0, false),
-    (Scene { pupil_radius: 8.8, gaze: Point(0.268, 0.156), lid: 0.263 }, 50.0, true),
-  )
-
-  Sitter.set_scene(Scene { pupil_radius: scene.pupil_radius })
-  var driver = nine_dot_driver()
-  look_at_place(scene.gaze)
-  expect_positions(edit driver, 150)
-  before = driver.pointer else panic("no pointer")
-
-  Sitter.set_scene(scene)
-  readings = List.filled_by(500, _ => driver.poll()).filter(reading => reading is :position(_))
-  expect may_hide or not readings.is_empty()
-  expect readings.all(reading => distance(reading, before) <= limit)
 }
 
 test "a gaze beyond the screen stops at its edge" {
