@@ -45,6 +45,7 @@ pub fn offsets_at_dots(offset_for: fn(Point) -> Point) -> [Point; dot_count] {
 }
 
 pub type Percent = Int where 0 <= it <= 100
+pub type PollCount = Int where 0 <= it <= 14
 pub type PupilRadius = Int where 8 <= it <= 22
 
 // An open eye that looks anywhere on the screen, at any fraction of a pixel.

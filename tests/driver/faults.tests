@@ -1,0 +1,27 @@
+// What a poll does when the camera fails, and afterward.
+
+import ../../camera { Camera }
+import ../../gaze { preset_driver }
+import ../../simulator { Scene, Simulator, Sitter }
+import ../helpers/display { middle }
+import ../helpers/drivers { distance, settle, tolerance }
+
+with Camera, Sitter = Simulator()
+
+test "a camera's fault leaves the pointer, and the driver carries on afterward" {
+  var driver = preset_driver()
+  pointer = driver.pointer
+  Camera.capture.answer_next(each(:failed, :timed_out))
+  expect driver.poll() fails :no_frame
+  expect driver.poll() == :gap(:lost) and driver.pointer == pointer
+  expect distance(settle(edit driver), middle) <= tolerance
+}
+
+test "a camera's fault in the middle of a blink doesn't make the eye lost" {
+  var driver = preset_driver()
+  pointer = driver.pointer
+  Sitter.set_scene(Scene { lid: 1.0 })
+  Camera.capture.answer_next(:failed)
+  expect driver.poll() fails :no_frame
+  expect driver.poll() == :gap(:blink) and driver.pointer == pointer
+}
