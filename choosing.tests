@@ -2,6 +2,11 @@ import bytes
 import math { tau }
 import ./gaze { preset_driver }
 import ./simulator { Glare, Point, Scene, Simulator, Sitter }
+import ./tests/helpers/choosers {
+  choices, dwelling_chooser, expect_no_dwell, first_target, nine_dot_chooser,
+  nine_dot_chooser_looking_at, positions_to_choose, positions_to_choose_with,
+  preset_chooser_looking_at, second_target, whole_screen,
+}
 import ./tests/helpers/display {
   DisplayClosed, coarse_screen, fine_screen, lower_right, middle, screen, upper_left,
 }
@@ -12,108 +17,38 @@ import ./tests/helpers/sitter {
   look_at, look_at_place, open_lid, set_glare, set_head_speed, shut_lid, stop_head,
 }
 
-// These are centered on `upper_left` and `lower_right`.
-const first_target = Target { number: 1, left: 380, top: 220, width: 200, height: 100 }
-const second_target = Target { number: 2, left: 1340, top: 760, width: 200, height: 100 }
-
 with Camera, Sitter = Simulator()
 
-// A chooser that has just shown the nine dots, with the sitter looking right at each.
-fn nine_dot_chooser(size: Screen = screen) -> Chooser {
-  var chooser = Chooser(size)
-  chooser.calibrate(dot => look_at(dot, size))
-  chooser
-}
-
-// This and the next have then polled a steady look 150 times. The targets come only after that.
-fn preset_chooser_looking_at(
-  pixel: Position,
-  take targets: List<Target> = [first_target, second_target],
-) -> Chooser {
-  var chooser = Chooser { driver: preset_driver_looking_at(pixel) }
-  chooser.set_targets(targets)
-  chooser
-}
-
-// The pixel is one of the usual screen, whatever the chooser's size.
-fn nine_dot_chooser_looking_at(pixel: Position, size: Screen = screen) -> Chooser {
-  var chooser = nine_dot_chooser(size)
-  look_at(pixel)
-  _ = chooser.choices(150)
-  chooser
-}
+pub fn chooser_around(take driver: Driver) -> Chooser { Chooser { driver } }
 
 // Whether a poll gave a position on target 1, wherever the list has put it.
-fn Chooser.is_on_first_target(self, report: Report) -> Bool {
+pub fn is_on_first_target(chooser: Chooser, report: Report) -> Bool {
   :position(at) = report.reading else return false
-  target_at(@targets, @driver.screen, at)?.number == 1
-}
-
-// A chooser whose sitter has looked at target 1 for 100 positions.
-fn dwelling_chooser() -> Chooser {
-  var chooser = preset_chooser_looking_at(middle), positions = 0
-  look_at(upper_left)
-  while positions < 100 {
-    report = chooser.poll()
-    positions += Int(chooser.is_on_first_target(report))
-    expect report.chosen is none
-    expect chooser.dwell()?.gathered == if positions > 0 { 4002us * (positions - 1) } else { none }
-  }
-
-  expect chooser.dwell() == Dwell { target: first_target, gathered: 396_198us }
-  chooser
-}
-
-// Polls until target 1 is chosen, and returns how many positions were on it.
-fn Chooser.positions_to_choose(edit self) -> Int {
-  @positions_to_choose_with(_ => {})
-}
-
-fn Chooser.positions_to_choose_with(edit self, before_each_poll: fn(edit Chooser)) -> Int {
-  var positions = 0
-  for _ in 0..3000 {
-    before_each_poll(edit self)
-    report = @poll()
-    positions += Int(@is_on_first_target(report))
-    if report.chosen is some(number) {
-      expect number == 1 and @dwell() is none
-      return positions
-    }
-  }
-
-  panic("nothing was chosen")
-}
-
-fn Chooser.choices(edit self, polls: Size) -> List<Int> {
-  List.filled_by(polls, _ => @poll()).filter_map(report => report.chosen)
-}
-
-fn Chooser.expect_no_dwell(edit self, polls: Size) {
-  for _ in 0..polls { expect @poll().chosen is none and @dwell() is none }
+  target_at(chooser.targets, chooser.driver.screen, at)?.number == 1
 }
 
 test "a look chooses once, whatever gaps follow it" with Camera, Pace = Pacer() {
   set_time_limit(120s)
   var chooser = dwelling_chooser()
-  expect chooser.positions_to_choose() == 151 - 100
-  chooser.expect_no_dwell(1000 - 151)
+  expect positions_to_choose(edit chooser) == 151 - 100
+  expect_no_dwell(edit chooser, 1000 - 151)
 
   Sitter.blink(200ms)
-  chooser.expect_no_dwell(300)
+  expect_no_dwell(edit chooser, 300)
 
   shut_lid()
   opens_at = chooser.driver.time() + 1s
-  while chooser.driver.time() < opens_at { chooser.expect_no_dwell(1) }
+  while chooser.driver.time() < opens_at { expect_no_dwell(edit chooser, 1) }
   open_lid()
-  chooser.expect_no_dwell(300)
+  expect_no_dwell(edit chooser, 300)
 
   Pace.wait(2s)
-  chooser.expect_no_dwell(300)
+  expect_no_dwell(edit chooser, 300)
 
   look_at(middle)
-  chooser.expect_no_dwell(50)
+  expect_no_dwell(edit chooser, 50)
   look_at(upper_left)
-  expect chooser.positions_to_choose() == 151
+  expect positions_to_choose(edit chooser) == 151
 }
 
 test "a blink holds a dwell, and adds nothing to it" {
@@ -132,8 +67,8 @@ test "a blink holds a dwell, and adds nothing to it" {
     report = chooser.poll()
   }
 
-  expect chooser.is_on_first_target(report) and chooser.dwell() == held
-  expect positions + 1 + chooser.positions_to_choose() == 152
+  expect is_on_first_target(chooser, report) and chooser.dwell() == held
+  expect positions + 1 + positions_to_choose(edit chooser) == 152
 }
 
 test "a lid that's shut for a second starts a dwell again" {
@@ -146,15 +81,15 @@ test "a lid that's shut for a second starts a dwell again" {
   }
 
   open_lid()
-  expect chooser.positions_to_choose() == 151
+  expect positions_to_choose(edit chooser) == 151
 }
 
 test "glare from both lamps starts a dwell again" {
   var chooser = dwelling_chooser()
   Sitter.set_scene(Scene { ..Sitter.scene(), on_axis_glare: Glare {}, off_axis_glare: Glare {} })
-  chooser.expect_no_dwell(20)
+  expect_no_dwell(edit chooser, 20)
   set_glare(none)
-  expect chooser.positions_to_choose() == 151
+  expect positions_to_choose(edit chooser) == 151
 }
 
 test "a camera's fault starts a dwell again, even if a blink follows it" {
@@ -164,9 +99,9 @@ test "a camera's fault starts a dwell again, even if a blink follows it" {
   expect chooser.dwell() is none
 
   Sitter.set_scene(Scene { ..Sitter.scene(), lid: each(0.0, 1.0) })
-  chooser.expect_no_dwell(1)
+  expect_no_dwell(edit chooser, 1)
   open_lid()
-  expect chooser.positions_to_choose() == 151
+  expect positions_to_choose(edit chooser) == 151
 }
 
 test "a calibration that fails at once starts a dwell again" {
@@ -178,7 +113,7 @@ test "a calibration that fails at once starts a dwell again" {
   }
 
   expect chooser.dwell() is none
-  expect chooser.positions_to_choose() == 151
+  expect positions_to_choose(edit chooser) == 151
 }
 
 test "a pause starts a dwell again, even if every gap is a blink" with Camera, Pace = Pacer() {
@@ -190,51 +125,51 @@ test "a pause starts a dwell again, even if every gap is a blink" with Camera, P
     expect chooser.poll().reading == :gap(:blink) and chooser.dwell() is none
   }
 
-  expect chooser.positions_to_choose() == 151
+  expect positions_to_choose(edit chooser) == 151
 }
 
 test "with 50 ms before each poll, the 13th position chooses" with Camera, Pace = Pacer() {
   var chooser = preset_chooser_looking_at(middle)
   look_at(upper_left)
-  expect chooser.positions_to_choose_with(_ => Pace.wait(50ms)) == 13
+  expect positions_to_choose_with(edit chooser, _ => Pace.wait(50ms)) == 13
 }
 
 test "at 60 ms a frame, the 8th position chooses" with Camera, Pace = Pacer() {
   var chooser = preset_chooser_looking_at(middle)
   Pace.slow_by(60ms - frame_time)
   look_at(upper_left)
-  expect chooser.positions_to_choose() == 8
+  expect positions_to_choose(edit chooser) == 8
 }
 
 test "a target that appears under the gaze isn't chosen until the sitter has looked away" {
   set_time_limit(120s)
   var chooser = dwelling_chooser()
-  _ = chooser.positions_to_choose()
+  _ = positions_to_choose(edit chooser)
   chooser.set_targets([])
-  chooser.expect_no_dwell(100)
+  expect_no_dwell(edit chooser, 100)
   chooser.set_targets([Target { ..first_target, number: 9 }])
-  chooser.expect_no_dwell(1000)
+  expect_no_dwell(edit chooser, 1000)
 
   look_at(middle)
-  chooser.expect_no_dwell(50)
+  expect_no_dwell(edit chooser, 50)
   look_at(upper_left)
-  expect chooser.choices(400) == [9]
+  expect choices(edit chooser, 400) == [9]
 }
 
 test "no fault or calibration ends the wait after a choice" {
   var chooser = dwelling_chooser()
-  _ = chooser.positions_to_choose()
+  _ = positions_to_choose(edit chooser)
   Camera.capture.answer_next(:failed)
   expect chooser.poll() fails :no_frame
-  chooser.expect_no_dwell(20)
+  expect_no_dwell(edit chooser, 20)
   expect chooser.calibrate(_ => {}, patience: 0s) fails CalibrationFailure.no_steady_look(_)
-  chooser.expect_no_dwell(20)
+  expect_no_dwell(edit chooser, 20)
 }
 
 test "the same list before every poll keeps a dwell" {
   var chooser = preset_chooser_looking_at(middle)
   look_at(upper_left)
-  expect chooser.positions_to_choose_with(polled => polled.set_targets([
+  expect positions_to_choose_with(edit chooser, polled => polled.set_targets([
     first_target,
     second_target,
   ])) == 151
@@ -249,7 +184,7 @@ test "a refused list changes nothing" {
     expect chooser.set_targets([Target { ..seven, dwell_time }]) fails :dwell_time_out_of_range(7)
   }
 
-  expect chooser.positions_to_choose() == 151 - 100
+  expect positions_to_choose(edit chooser) == 151 - 100
 }
 
 test "a new list keeps a dwell only if its target is unchanged" {
@@ -268,13 +203,13 @@ test "a new list keeps a dwell only if its target is unchanged" {
 
   // The dwell doesn't come back with its target, even before the next poll.
   chooser.set_targets([first_target])
-  expect chooser.positions_to_choose() == 151
+  expect positions_to_choose(edit chooser) == 151
 }
 
 test "a target that moves by a pixel starts its dwell again" {
   var chooser = dwelling_chooser()
   chooser.set_targets([Target { ..first_target, left: 381 }, second_target])
-  expect chooser.positions_to_choose() == 151
+  expect positions_to_choose(edit chooser) == 151
 }
 
 test "the shortest and longest dwell times choose at the 26th and 2,500th positions" {
@@ -283,7 +218,7 @@ test "the shortest and longest dwell times choose at the 26th and 2,500th positi
   var chooser =
     preset_chooser_looking_at(middle, [Target { ..first_target, dwell_time }, second_target])
   look_at(upper_left)
-  expect chooser.positions_to_choose() == positions
+  expect positions_to_choose(edit chooser) == positions
 }
 
 const edge_target = Target { number: 1, left: 1820, top: 490, width: 100, height: 100 }
@@ -292,44 +227,35 @@ test "a look well past the screen doesn't choose a target at its edge" {
   set_time_limit(120s)
   var chooser = preset_chooser_looking_at(middle, [edge_target])
   look_at_place(Point(1.1, 0.5))
-  expect chooser.choices(500).is_empty()
+  expect choices(edit chooser, 500).is_empty()
   expect chooser.driver.pointer is some(pointer) and pointer.x == 1919 and 490 <= pointer.y < 590
 
   look_at_place(Point(0.98, 0.5))
-  expect chooser.choices(200) == [1]
+  expect choices(edit chooser, 200) == [1]
 
   // It's a look away too, though the pointer moves less than 50 pixels.
   look_at_place(Point(1.1, 0.5))
-  expect chooser.choices(50).is_empty()
+  expect choices(edit chooser, 50).is_empty()
   look_at_place(Point(0.98, 0.5))
-  expect chooser.choices(200) == [1]
+  expect choices(edit chooser, 200) == [1]
 }
 
 test "no look chooses a target that's just off the screen" {
   var chooser = preset_chooser_looking_at(middle, [Target { ..edge_target, left: 1920 }])
   look_at_place(Point(each(0.98, 1.0, 1.03, 1.1), 0.5))
-  chooser.expect_no_dwell(200)
-}
-
-const whole_screen = Target {
-  number: 1,
-  left: 0,
-  top: 0,
-  width: 1920,
-  height: 1080,
-  dwell_time: 100ms,
+  expect_no_dwell(edit chooser, 200)
 }
 
 test "no dwell begins before a calibration, or during one" {
   set_time_limit(120s)
   var chooser = Chooser(screen)
   chooser.set_targets([whole_screen])
-  chooser.expect_no_dwell(200)
+  expect_no_dwell(edit chooser, 200)
   expect chooser.poll().reading is :uncalibrated
 
   chooser.calibrate(look_at)
   expect chooser.dwell() is none
-  expect chooser.positions_to_choose() == 26
+  expect positions_to_choose(edit chooser) == 26
 }
 
 // Takes a sitter through glances, a blink, glare and a pause, and has `poll` called all the while.
@@ -348,7 +274,7 @@ fn act_out(poll: fn()) {
 
 test "a chooser gives a plain driver's readings and pointer, at its last frames' times" {
   set_time_limit(120s)
-  var plain = List<(Reading, Position?, Duration?)>(), reported = copy plain, choices = List<Int>()
+  var plain = List<(Reading, Position?, Duration?)>(), reported = copy plain, chosen = List<Int>()
   with Camera, Sitter = Simulator(), Camera, Pace = Pacer() {
     var driver = preset_driver_looking_at(middle)
     act_out(() => {
@@ -363,11 +289,11 @@ test "a chooser gives a plain driver's readings and pointer, at its last frames'
     act_out(() => {
       report = chooser.poll()
       reported.push((report.reading, chooser.driver.pointer, report.time))
-      if report.chosen is some(number) { choices.push(number) }
+      if report.chosen is some(number) { chosen.push(number) }
     })
   }
 
-  expect reported == plain and choices == [1, 2]
+  expect reported == plain and chosen == [1, 2]
 }
 
 test "a chooser with no targets has room for little but its driver" {
@@ -391,7 +317,7 @@ test "targets as small and close as README.md advises are chosen in turn, in a c
   chooser.set_targets(targets)
   for target in targets {
     look_at(Position { x: target.left + 20, y: target.top + 20 })
-    expect chooser.choices(200) == [target.number]
+    expect choices(edit chooser, 200) == [target.number]
   }
 }
 
@@ -400,24 +326,24 @@ test "a list of thousands of targets is accepted, and the right one is chosen" {
   targets.insert(2500, first_target)
   var chooser = preset_chooser_looking_at(middle, targets)
   look_at(upper_left)
-  expect chooser.positions_to_choose() == 151
+  expect positions_to_choose(edit chooser) == 151
 }
 
 test "the same size before every poll keeps a dwell" {
   var chooser = preset_chooser_looking_at(upper_left)
-  expect chooser.positions_to_choose_with(polled => polled.set_screen(screen)) == 151
+  expect positions_to_choose_with(edit chooser, polled => polled.set_screen(screen)) == 151
 }
 
 const narrower_screen = Screen { width: 1900, height: 1080 }
 
 test "a new size cancels a dwell at once, even if it's changed back before the next poll" {
   var chooser = preset_chooser_looking_at(upper_left)
-  expect chooser.choices(100).is_empty() and chooser.dwell()?.gathered == 396_198us
+  expect choices(edit chooser, 100).is_empty() and chooser.dwell()?.gathered == 396_198us
   chooser.set_screen(narrower_screen)
   expect chooser.driver.screen == narrower_screen and chooser.dwell() is none
 
   if each(false, true) { chooser.set_screen(screen) }
-  expect chooser.choices(150).is_empty() and chooser.poll().chosen == 1
+  expect choices(edit chooser, 150).is_empty() and chooser.poll().chosen == 1
 }
 
 test "a new size cancels a dwell that a blink is holding" {
@@ -428,16 +354,16 @@ test "a new size cancels a dwell that a blink is holding" {
   expect chooser.dwell() is none
 
   open_lid()
-  expect chooser.positions_to_choose() == 151
+  expect positions_to_choose(edit chooser) == 151
 }
 
 test "targets aren't scaled with the size" {
   set_time_limit(120s)
   var chooser = preset_chooser_looking_at(upper_left)
   chooser.set_screen(coarse_screen)
-  chooser.expect_no_dwell(500)
+  expect_no_dwell(edit chooser, 500)
   look_at_place(Point(0.375, 0.375))
-  expect chooser.choices(200) == [1]
+  expect choices(edit chooser, 200) == [1]
 }
 
 test "a target that a smaller size leaves off the screen comes back with the old size" {
@@ -445,9 +371,9 @@ test "a target that a smaller size leaves off the screen comes back with the old
   var chooser = preset_chooser_looking_at(upper_left, [second_target])
   chooser.set_screen(coarse_screen)
   look_at(lower_right)
-  chooser.expect_no_dwell(500)
+  expect_no_dwell(edit chooser, 500)
   chooser.set_screen(screen)
-  expect chooser.choices(150).is_empty() and chooser.poll().chosen == 2
+  expect choices(edit chooser, 150).is_empty() and chooser.poll().chosen == 2
 }
 
 test "a target's reach is 30 pixels of the current size" {
@@ -465,32 +391,32 @@ const everywhere = Target { number: 9, left: 0, top: 0, width: 10_000, height: 1
 test "a look that chooses a new size doesn't go on to choose what that puts under it" {
   set_time_limit(120s)
   var chooser = preset_chooser_looking_at(upper_left)
-  _ = chooser.positions_to_choose()
+  _ = positions_to_choose(edit chooser)
   chooser.set_screen(each(coarse_screen, fine_screen, Screen { width: 1024, height: 768 }))
   chooser.set_targets([everywhere])
-  chooser.expect_no_dwell(300)
+  expect_no_dwell(edit chooser, 300)
 
   look_at(middle)
-  expect chooser.choices(200) == [9]
+  expect choices(edit chooser, 200) == [9]
 }
 
 test "one look doesn't choose its target again after other sizes, however small" {
   set_time_limit(120s)
   var chooser = preset_chooser_looking_at(upper_left)
-  _ = chooser.positions_to_choose()
+  _ = positions_to_choose(edit chooser)
   for size in [coarse_screen, screen, Screen { width: 1, height: 1 }, fine_screen, screen] {
     chooser.set_screen(size)
-    chooser.expect_no_dwell(50)
+    expect_no_dwell(edit chooser, 50)
   }
 }
 
 test "a look at the pixel that a choice had at the old size is a look away" {
   var chooser = preset_chooser_looking_at(upper_left)
-  _ = chooser.positions_to_choose()
+  _ = positions_to_choose(edit chooser)
   chooser.set_screen(coarse_screen)
   chooser.set_targets([Target { ..first_target, number: 9 }])
   look_at_place(Point(0.375, 0.375))
-  expect chooser.choices(200) == [9]
+  expect choices(edit chooser, 200) == [9]
 }
 
 // The choices of some polls, with a wait before each.
@@ -498,7 +424,7 @@ fn Chooser.slow_choices(edit self, polls: Size, wait: Duration) -> List<Int> {
   var chosen = List<Int>()
   for _ in 0..polls {
     Pace.wait(wait)
-    chosen += @choices(1)
+    chosen += choices(edit self, 1)
   }
 
   chosen
@@ -552,7 +478,7 @@ test "at any pace, no target is chosen by a look that had ended, or by a jump ov
 ) with Camera, Pace = Pacer() {
   set_time_limit(120s)
   look_at_place(Point(0.008 * F64(from), 0.5))
-  var chooser = Chooser { driver: preset_driver() }
+  var chooser = chooser_around(preset_driver())
   look_at_place(Point(0.95, 0.5))
   _ = chooser.slow_choices(polls_before_target, 1ms * wait)
 
@@ -576,10 +502,10 @@ test "a head movement before glare doesn't choose the neighboring target" {
   speed = each(Point(350.0, 0.0), Point(700.0, 0.0), Point(-700.0, 0.0), Point(0.0, 700.0))
   var chooser = nine_dot_chooser_looking_at(upper_left)
   set_head_speed(speed)
-  _ = chooser.choices(60)
+  _ = choices(edit chooser, 60)
   stop_head()
   set_glare(:on_axis)
-  _ = chooser.choices(150)
+  _ = choices(edit chooser, 150)
 
   wanted = Target { number: 1, left: 460, top: 250, width: 40, height: 40 }
   chooser.set_targets([wanted, Target { ..wanted, number: 2, left: 360 }])
@@ -604,13 +530,13 @@ test "a head movement isn't a look away at 3840 by 2160" {
   var chooser = nine_dot_chooser_looking_at(upper_left, fine_screen)
   button = Target { ..first_target, left: 860, top: 490 }
   chooser.set_targets([button])
-  expect chooser.choices(200) == [1]
+  expect choices(edit chooser, 200) == [1]
 
   chooser.set_targets([Target { ..button, number: 2 }])
   set_head_speed(Point(700.0, 0.0))
-  chooser.expect_no_dwell(60)
+  expect_no_dwell(edit chooser, 60)
   stop_head()
-  chooser.expect_no_dwell(400)
+  expect_no_dwell(edit chooser, 400)
 }
 
 test "a swaying head isn't a look away with a dim pupil either" {
@@ -620,7 +546,7 @@ test "a swaying head isn't a look away with a dim pupil either" {
   for i in 0..500 {
     chooser.set_targets([Target { ..first_target, number: 1 + i / 30, dwell_time: 100ms }])
     set_head_speed(Point(0.0, 700.0 * (tau * F64(i) / 50.0).cos()))
-    chosen += chooser.choices(1)
+    chosen += choices(edit chooser, 1)
   }
 
   expect chosen == [1]
