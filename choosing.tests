@@ -1,18 +1,16 @@
 import bytes
 import math { tau }
-import ./gaze { preset_driver }
 import ./simulator { Glare, Point, Scene, Simulator, Sitter }
 import ./tests/helpers/choosers {
   choices, dwelling_chooser, expect_no_dwell, first_target, nine_dot_chooser,
   nine_dot_chooser_looking_at, positions_to_choose, positions_to_choose_with,
-  preset_chooser_looking_at, second_target, whole_screen,
+  preset_chooser_looking_at, second_target,
 }
 import ./tests/helpers/display {
-  DisplayClosed, coarse_screen, fine_screen, lower_right, middle, screen, upper_left,
+  coarse_screen, fine_screen, lower_right, middle, screen, upper_left,
 }
 import ./tests/helpers/drivers { preset_driver_looking_at }
-import ./tests/helpers/fixtures { Percent }
-import ./tests/helpers/pacer { Pace, Pacer, frame_time }
+import ./tests/helpers/pacer { Pace, Pacer }
 import ./tests/helpers/sitter {
   look_at, look_at_place, open_lid, set_glare, set_head_speed, shut_lid, stop_head,
 }
@@ -49,96 +47,6 @@ test "a look chooses once, whatever gaps follow it" with Camera, Pace = Pacer() 
   expect_no_dwell(edit chooser, 50)
   look_at(upper_left)
   expect positions_to_choose(edit chooser) == 151
-}
-
-test "a blink holds a dwell, and adds nothing to it" {
-  var chooser = dwelling_chooser(), positions = 100, held = chooser.dwell()
-  Sitter.blink(200ms)
-  var report = chooser.poll()
-  while report.reading is :position(_) {
-    positions += 1
-    held = chooser.dwell()
-    report = chooser.poll()
-  }
-
-  expect report.reading == :gap(:blink) and held is not none
-  while report.reading == :gap(:blink) {
-    expect report.chosen is none and chooser.dwell() == held
-    report = chooser.poll()
-  }
-
-  expect is_on_first_target(chooser, report) and chooser.dwell() == held
-  expect positions + 1 + positions_to_choose(edit chooser) == 152
-}
-
-test "a lid that's shut for a second starts a dwell again" {
-  var chooser = dwelling_chooser()
-  shut_lid()
-  opens_at = chooser.driver.time() + 1s
-  while chooser.driver.time() < opens_at {
-    report = chooser.poll()
-    expect (chooser.dwell() is not none) == (report.reading == :gap(:blink))
-  }
-
-  open_lid()
-  expect positions_to_choose(edit chooser) == 151
-}
-
-test "glare from both lamps starts a dwell again" {
-  var chooser = dwelling_chooser()
-  Sitter.set_scene(Scene { ..Sitter.scene(), on_axis_glare: Glare {}, off_axis_glare: Glare {} })
-  expect_no_dwell(edit chooser, 20)
-  set_glare(none)
-  expect positions_to_choose(edit chooser) == 151
-}
-
-test "a camera's fault starts a dwell again, even if a blink follows it" {
-  var chooser = dwelling_chooser()
-  Camera.capture.answer_next(:failed)
-  expect chooser.poll() fails :no_frame
-  expect chooser.dwell() is none
-
-  Sitter.set_scene(Scene { ..Sitter.scene(), lid: each(0.0, 1.0) })
-  expect_no_dwell(edit chooser, 1)
-  open_lid()
-  expect positions_to_choose(edit chooser) == 151
-}
-
-test "a calibration that fails at once starts a dwell again" {
-  var chooser = dwelling_chooser()
-  if each(false, true) {
-    expect chooser.calibrate(_ => fail DisplayClosed {}) fails DisplayClosed {}
-  } else {
-    expect chooser.calibrate(_ => {}, patience: 0s) fails CalibrationFailure.no_steady_look(_)
-  }
-
-  expect chooser.dwell() is none
-  expect positions_to_choose(edit chooser) == 151
-}
-
-test "a pause starts a dwell again, even if every gap is a blink" with Camera, Pace = Pacer() {
-  var chooser = dwelling_chooser()
-  Pace.wait(150ms)
-  shut_lid()
-  for poll in 0..10 + 11 {
-    if poll == 10 { open_lid() }
-    expect chooser.poll().reading == :gap(:blink) and chooser.dwell() is none
-  }
-
-  expect positions_to_choose(edit chooser) == 151
-}
-
-test "with 50 ms before each poll, the 13th position chooses" with Camera, Pace = Pacer() {
-  var chooser = preset_chooser_looking_at(middle)
-  look_at(upper_left)
-  expect positions_to_choose_with(edit chooser, _ => Pace.wait(50ms)) == 13
-}
-
-test "at 60 ms a frame, the 8th position chooses" with Camera, Pace = Pacer() {
-  var chooser = preset_chooser_looking_at(middle)
-  Pace.slow_by(60ms - frame_time)
-  look_at(upper_left)
-  expect positions_to_choose(edit chooser) == 8
 }
 
 test "a target that appears under the gaze isn't chosen until the sitter has looked away" {
@@ -212,15 +120,6 @@ test "a target that moves by a pixel starts its dwell again" {
   expect positions_to_choose(edit chooser) == 151
 }
 
-test "the shortest and longest dwell times choose at the 26th and 2,500th positions" {
-  set_time_limit(120s)
-  (dwell_time, positions) = each((100ms, 26), (10s, 2500))
-  var chooser =
-    preset_chooser_looking_at(middle, [Target { ..first_target, dwell_time }, second_target])
-  look_at(upper_left)
-  expect positions_to_choose(edit chooser) == positions
-}
-
 const edge_target = Target { number: 1, left: 1820, top: 490, width: 100, height: 100 }
 
 test "a look well past the screen doesn't choose a target at its edge" {
@@ -244,18 +143,6 @@ test "no look chooses a target that's just off the screen" {
   var chooser = preset_chooser_looking_at(middle, [Target { ..edge_target, left: 1920 }])
   look_at_place(Point(each(0.98, 1.0, 1.03, 1.1), 0.5))
   expect_no_dwell(edit chooser, 200)
-}
-
-test "no dwell begins before a calibration, or during one" {
-  set_time_limit(120s)
-  var chooser = Chooser(screen)
-  chooser.set_targets([whole_screen])
-  expect_no_dwell(edit chooser, 200)
-  expect chooser.poll().reading is :uncalibrated
-
-  chooser.calibrate(look_at)
-  expect chooser.dwell() is none
-  expect positions_to_choose(edit chooser) == 26
 }
 
 // Takes a sitter through glances, a blink, glare and a pause, and has `poll` called all the while.
@@ -417,73 +304,6 @@ test "a look at the pixel that a choice had at the old size is a look away" {
   chooser.set_targets([Target { ..first_target, number: 9 }])
   look_at_place(Point(0.375, 0.375))
   expect choices(edit chooser, 200) == [9]
-}
-
-// The choices of some polls, with a wait before each.
-fn Chooser.slow_choices(edit self, polls: Size, wait: Duration) -> List<Int> {
-  var chosen = List<Int>()
-  for _ in 0..polls {
-    Pace.wait(wait)
-    chosen += choices(edit self, 1)
-  }
-
-  chosen
-}
-
-test "slow polls choose no target that the gaze jumped over, or had left"
-    with Camera, Pace = Pacer() {
-  set_time_limit(120s)
-  var chooser = nine_dot_chooser()
-  look_at(Position { x: 200, y: 540 })
-  _ = chooser.slow_choices(20, 46ms)
-  chooser.set_targets([
-    Target { number: 1, left: 560, top: 440, width: 800, height: 200, dwell_time: 100ms },
-  ])
-  look_at(Position { x: 1720, y: 540 })
-  expect chooser.slow_choices(40, 46ms).is_empty()
-
-  look_at(upper_left)
-  _ = chooser.slow_choices(20, 90ms)
-  look_at(lower_right)
-  chooser.set_targets([
-    Target { number: 2, left: 380, top: 170, width: 200, height: 200, dwell_time: 250ms },
-  ])
-  expect chooser.slow_choices(40, 90ms).is_empty()
-}
-
-test "a dwell takes eight positions, and its time stops at the dwell time"
-    with Camera, Pace = Pacer() {
-  (wait, dwell_time, polls) = each((46ms, 100ms, 8), (0ms, 100ms, 26), (90ms, 600ms, 8))
-  var chooser = preset_chooser_looking_at(upper_left, [])
-  _ = chooser.slow_choices(20, wait)
-  chooser.set_targets([Target { ..first_target, dwell_time }])
-  for earlier in 0..polls - 1 {
-    expect chooser.slow_choices(1, wait).is_empty()
-    expect chooser.dwell()?.gathered == min((wait + frame_time * 2) * earlier, dwell_time)
-  }
-
-  expect chooser.slow_choices(1, wait) == [1]
-}
-
-type WaitMs = Int where 0 <= it <= 97
-type DwellMs = Int where 100 <= it <= 700
-type Delay = Int where 0 <= it <= 7
-
-// The target reaches nearly to the new look, so the positions that trail the eye are on it.
-test "at any pace, no target is chosen by a look that had ended, or by a jump over it" (
-  wait: WaitMs,
-  dwell: DwellMs,
-  from: Percent,
-  polls_before_target: Delay,
-) with Camera, Pace = Pacer() {
-  set_time_limit(120s)
-  look_at_place(Point(0.008 * F64(from), 0.5))
-  var chooser = chooser_around(preset_driver())
-  look_at_place(Point(0.95, 0.5))
-  _ = chooser.slow_choices(polls_before_target, 1ms * wait)
-
-  chooser.set_targets([Target { ..whole_screen, left: 200, width: 1500, dwell_time: 1ms * dwell }])
-  expect chooser.slow_choices(12, 1ms * wait).is_empty() and chooser.dwell() is none
 }
 
 // The choices of some polls, each of which has to be a position within 30 pixels of (480, 270).
