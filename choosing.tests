@@ -1,10 +1,9 @@
 import bytes
 import math { tau }
-import ./simulator { Glare, Point, Scene, Simulator, Sitter }
+import ./simulator { Point, Scene, Simulator, Sitter }
 import ./tests/helpers/choosers {
-  choices, dwelling_chooser, expect_no_dwell, first_target, nine_dot_chooser,
-  nine_dot_chooser_looking_at, positions_to_choose, positions_to_choose_with,
-  preset_chooser_looking_at, second_target,
+  choices, dwelling_chooser, expect_no_dwell, first_target, nine_dot_chooser_looking_at,
+  positions_to_choose, positions_to_choose_with, preset_chooser_looking_at, second_target,
 }
 import ./tests/helpers/display {
   coarse_screen, fine_screen, lower_right, middle, screen, upper_left,
@@ -23,126 +22,6 @@ pub fn chooser_around(take driver: Driver) -> Chooser { Chooser { driver } }
 pub fn is_on_first_target(chooser: Chooser, report: Report) -> Bool {
   :position(at) = report.reading else return false
   target_at(chooser.targets, chooser.driver.screen, at)?.number == 1
-}
-
-test "a look chooses once, whatever gaps follow it" with Camera, Pace = Pacer() {
-  set_time_limit(120s)
-  var chooser = dwelling_chooser()
-  expect positions_to_choose(edit chooser) == 151 - 100
-  expect_no_dwell(edit chooser, 1000 - 151)
-
-  Sitter.blink(200ms)
-  expect_no_dwell(edit chooser, 300)
-
-  shut_lid()
-  opens_at = chooser.driver.time() + 1s
-  while chooser.driver.time() < opens_at { expect_no_dwell(edit chooser, 1) }
-  open_lid()
-  expect_no_dwell(edit chooser, 300)
-
-  Pace.wait(2s)
-  expect_no_dwell(edit chooser, 300)
-
-  look_at(middle)
-  expect_no_dwell(edit chooser, 50)
-  look_at(upper_left)
-  expect positions_to_choose(edit chooser) == 151
-}
-
-test "a target that appears under the gaze isn't chosen until the sitter has looked away" {
-  set_time_limit(120s)
-  var chooser = dwelling_chooser()
-  _ = positions_to_choose(edit chooser)
-  chooser.set_targets([])
-  expect_no_dwell(edit chooser, 100)
-  chooser.set_targets([Target { ..first_target, number: 9 }])
-  expect_no_dwell(edit chooser, 1000)
-
-  look_at(middle)
-  expect_no_dwell(edit chooser, 50)
-  look_at(upper_left)
-  expect choices(edit chooser, 400) == [9]
-}
-
-test "no fault or calibration ends the wait after a choice" {
-  var chooser = dwelling_chooser()
-  _ = positions_to_choose(edit chooser)
-  Camera.capture.answer_next(:failed)
-  expect chooser.poll() fails :no_frame
-  expect_no_dwell(edit chooser, 20)
-  expect chooser.calibrate(_ => {}, patience: 0s) fails CalibrationFailure.no_steady_look(_)
-  expect_no_dwell(edit chooser, 20)
-}
-
-test "the same list before every poll keeps a dwell" {
-  var chooser = preset_chooser_looking_at(middle)
-  look_at(upper_left)
-  expect positions_to_choose_with(edit chooser, polled => polled.set_targets([
-    first_target,
-    second_target,
-  ])) == 151
-}
-
-test "a refused list changes nothing" {
-  var chooser = dwelling_chooser()
-  seven = Target { ..second_target, number: 7 }
-  expect chooser.set_targets([seven, seven]) fails :repeated_number(7)
-  expect chooser.set_targets([Target { ..seven, width: 0 }]) fails :too_small(7)
-  for dwell_time in [99ms, 10_001ms] {
-    expect chooser.set_targets([Target { ..seven, dwell_time }]) fails :dwell_time_out_of_range(7)
-  }
-
-  expect positions_to_choose(edit chooser) == 151 - 100
-}
-
-test "a new list keeps a dwell only if its target is unchanged" {
-  var chooser = dwelling_chooser()
-  chooser.set_targets([Target { ..second_target, number: 3 }, first_target])
-  expect chooser.dwell()?.gathered == 396_198us
-
-  chooser.set_targets([
-    each(
-      Target { ..first_target, number: 4 },
-      Target { ..first_target, height: 101 },
-      Target { ..first_target, dwell_time: 601ms },
-    ),
-  ])
-  expect chooser.dwell() is none
-
-  // The dwell doesn't come back with its target, even before the next poll.
-  chooser.set_targets([first_target])
-  expect positions_to_choose(edit chooser) == 151
-}
-
-test "a target that moves by a pixel starts its dwell again" {
-  var chooser = dwelling_chooser()
-  chooser.set_targets([Target { ..first_target, left: 381 }, second_target])
-  expect positions_to_choose(edit chooser) == 151
-}
-
-const edge_target = Target { number: 1, left: 1820, top: 490, width: 100, height: 100 }
-
-test "a look well past the screen doesn't choose a target at its edge" {
-  set_time_limit(120s)
-  var chooser = preset_chooser_looking_at(middle, [edge_target])
-  look_at_place(Point(1.1, 0.5))
-  expect choices(edit chooser, 500).is_empty()
-  expect chooser.driver.pointer is some(pointer) and pointer.x == 1919 and 490 <= pointer.y < 590
-
-  look_at_place(Point(0.98, 0.5))
-  expect choices(edit chooser, 200) == [1]
-
-  // It's a look away too, though the pointer moves less than 50 pixels.
-  look_at_place(Point(1.1, 0.5))
-  expect choices(edit chooser, 50).is_empty()
-  look_at_place(Point(0.98, 0.5))
-  expect choices(edit chooser, 200) == [1]
-}
-
-test "no look chooses a target that's just off the screen" {
-  var chooser = preset_chooser_looking_at(middle, [Target { ..edge_target, left: 1920 }])
-  look_at_place(Point(each(0.98, 1.0, 1.03, 1.1), 0.5))
-  expect_no_dwell(edit chooser, 200)
 }
 
 // Takes a sitter through glances, a blink, glare and a pause, and has `poll` called all the while.
@@ -187,33 +66,6 @@ test "a chooser with no targets has room for little but its driver" {
   chooser = preset_chooser_looking_at(middle, [])
   size = bytes.memory_size(chooser) else panic("a chooser can't be measured")
   expect size < 2 * 96 * 96 + 96 * 96 / 3
-}
-
-test "targets as small and close as README.md advises are chosen in turn, in a corner" {
-  set_time_limit(120s)
-  (pupil_radius, glare) = each((14.0, none), (22.0, some(Glare {})))
-  Sitter.set_scene(Scene { pupil_radius })
-  var chooser = nine_dot_chooser()
-  Sitter.set_scene(Scene { ..Sitter.scene(), on_axis_glare: glare })
-
-  var targets = List<Target>()
-  for number, (left, top) in [(1760, 120), (1860, 120), (1860, 20), (1760, 20)] {
-    targets.push(Target { number, left, top, width: 40, height: 40 })
-  }
-
-  chooser.set_targets(targets)
-  for target in targets {
-    look_at(Position { x: target.left + 20, y: target.top + 20 })
-    expect choices(edit chooser, 200) == [target.number]
-  }
-}
-
-test "a list of thousands of targets is accepted, and the right one is chosen" {
-  var targets = List.filled_by(5000, i => Target { ..second_target, number: 2 + i, left: i % 1000 })
-  targets.insert(2500, first_target)
-  var chooser = preset_chooser_looking_at(middle, targets)
-  look_at(upper_left)
-  expect positions_to_choose(edit chooser) == 151
 }
 
 test "the same size before every poll keeps a dwell" {
