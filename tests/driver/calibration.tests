@@ -6,7 +6,7 @@ import ../../simulator { Glare, Scene, Simulator, Sitter }
 import ../helpers/display { DisplayClosed, middle, screen }
 import ../helpers/drivers { distance, nine_dot_driver, settle, tolerance }
 import ../helpers/pacer { camera_time }
-import ../helpers/sitter { look_at }
+import ../helpers/sitter { look_at, shut_lid }
 
 with Camera, Sitter = Simulator()
 
@@ -72,7 +72,7 @@ test "a dot waits ten seconds for the eye, or as long as it's told to" {
   set_time_limit(120s)
   var driver = Driver(screen)
   _ = settle(edit driver)
-  Sitter.set_scene(Scene { lid: 1.0 })
+  shut_lid()
 
   // A sample takes 66 ms during a search, and one may fall at each end of the wait.
   var start = camera_time()

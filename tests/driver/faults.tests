@@ -2,9 +2,10 @@
 
 import ../../camera { Camera }
 import ../../gaze { preset_driver }
-import ../../simulator { Scene, Simulator, Sitter }
+import ../../simulator { Simulator, Sitter }
 import ../helpers/display { middle }
 import ../helpers/drivers { distance, settle, tolerance }
+import ../helpers/sitter { shut_lid }
 
 with Camera, Sitter = Simulator()
 
@@ -20,7 +21,7 @@ test "a camera's fault leaves the pointer, and the driver carries on afterward" 
 test "a camera's fault in the middle of a blink doesn't make the eye lost" {
   var driver = preset_driver()
   pointer = driver.pointer
-  Sitter.set_scene(Scene { lid: 1.0 })
+  shut_lid()
   Camera.capture.answer_next(:failed)
   expect driver.poll() fails :no_frame
   expect driver.poll() == :gap(:blink) and driver.pointer == pointer

@@ -6,7 +6,7 @@ import ../../simulator { Glare, Point, Scene, Simulator, Sitter }
 import ../helpers/display { middle }
 import ../helpers/drivers {
   distance, expect_positions, expect_positions_near, nine_dot_driver, nine_dot_driver_looking_at,
-  tolerance,
+  skip_polls, tolerance,
 }
 import ../helpers/fixtures { HotPixel }
 import ../helpers/sitter { look_at, look_at_place }
@@ -18,7 +18,7 @@ test "a speck of glare that touches a reflection doesn't throw the pointer" {
   target = Position { x: 400, y: 200 }
   Sitter.set_scene(Scene { on_axis_glare: Glare { offset: Point(2.0, 3.0), radius: 0.5 } })
   look_at(target)
-  for _ in 0..60 { _ = driver.poll() }
+  skip_polls(edit driver, 60)
   expect distance(driver.poll(), target) <= tolerance
 }
 
@@ -40,7 +40,7 @@ test "faint glare that hides the pupil only at times doesn't keep an open eye in
   glare = Glare { offset: Point(-6.0, -14.2), radius: -3.6 }
   Sitter.set_scene(Scene { off_axis_glare: glare, pupil_radius: 10.4 })
   look_at(target)
-  for _ in 0..500 { _ = driver.poll() }
+  skip_polls(edit driver, 500)
   for _ in 0..130 { expect distance(driver.poll(), target) <= tolerance }
 }
 

@@ -4,7 +4,9 @@ import ../../camera { Camera, Lamp }
 import ../../gaze { Driver, Position, preset_driver }
 import ../../simulator { Glare, Point, Scene, Simulator, Sitter }
 import ../helpers/display { middle, screen, upper_left }
-import ../helpers/drivers { distance, expect_positions, expect_positions_near, settle, tolerance }
+import ../helpers/drivers {
+  distance, expect_positions, expect_positions_near, settle, skip_polls, tolerance,
+}
 import ../helpers/fixtures { Moves, Pose }
 import ../helpers/pacer { Pace, Pacer }
 import ../helpers/sitter { look_at, set_glare, set_head_speed, stop_head }
@@ -52,9 +54,9 @@ test "no head movement passes for a look away, or leaves the pointer off under e
 test "a head movement doesn't spoil a calibration that follows it under glare" {
   set_time_limit(120s)
   var driver = Driver(screen)
-  for _ in 0..150 { _ = driver.poll() }
+  skip_polls(edit driver, 150)
   set_head_speed(Point(500.0, 0.0))
-  for _ in 0..60 { _ = driver.poll() }
+  skip_polls(edit driver, 60)
   stop_head()
   set_glare(:on_axis)
   driver.calibrate(look_at)
@@ -72,7 +74,7 @@ test "a reflection that's half off the sensor doesn't throw the pointer" {
 
   // The head sinks until its reflections have left the sensor, while the pupil is still on it.
   Sitter.set_scene(Scene { ..Sitter.scene(), head: Point(320.0, 470.0), pupil_radius: 12.0 })
-  for _ in 0..110 { _ = driver.poll() }
+  skip_polls(edit driver, 110)
   expect distance(settle(edit driver), target) <= tolerance
 
   set_head_speed(Point(0.0, 40.0))

@@ -5,24 +5,19 @@ import ../../gaze { CalibrationFailure, Driver, Gap, preset_driver }
 import ../../simulator { Glare, Scene, Simulator, Sitter }
 import ../helpers/display { DisplayClosed, lower_right, middle, screen, upper_left }
 import ../helpers/drivers {
-  distance, expect_positions, preset_driver_looking_at, settle, tolerance,
+  distance, expect_gaps, expect_positions, preset_driver_looking_at, settle, tolerance,
 }
 import ../helpers/fixtures { PollCount }
 import ../helpers/pacer { Pace, Pacer, frame_time }
-import ../helpers/sitter { look_at }
+import ../helpers/sitter { look_at, shut_lid }
 
 with Camera, Sitter = Simulator()
-
-fn Driver.expect_lost(edit self, polls: Size) {
-  pointer = @pointer
-  for _ in 0..polls { expect @poll() == :gap(:lost) and @pointer == pointer }
-}
 
 test "a look from before a pause isn't reported after it" with Camera, Pace = Pacer() {
   var driver = preset_driver_looking_at(upper_left)
   Pace.wait(2s)
   look_at(lower_right)
-  driver.expect_lost(11)
+  expect_gaps(edit driver, :lost, 11)
   expect distance(driver.poll(), lower_right) <= 20.0
 }
 
@@ -35,7 +30,7 @@ test "exactly 100 ms between two polls' frames is no pause" with Camera, Pace = 
 test "anything over 100 ms between two polls' frames is a pause" with Camera, Pace = Pacer() {
   var driver = preset_driver_looking_at(middle)
   Pace.wait(each(100_001us, 101ms) - frame_time)
-  driver.expect_lost(11)
+  expect_gaps(edit driver, :lost, 11)
   expect_positions(edit driver, 1)
 }
 
@@ -56,9 +51,9 @@ test "a slow camera's frames don't add up to a pause" with Camera, Pace = Pacer(
 test "a second pause starts the count again" with Camera, Pace = Pacer() {
   var driver = preset_driver_looking_at(middle)
   Pace.wait(500ms)
-  driver.expect_lost(6)
+  expect_gaps(edit driver, :lost, 6)
   Pace.wait(500ms)
-  driver.expect_lost(11)
+  expect_gaps(edit driver, :lost, 11)
   expect_positions(edit driver, 1)
 }
 
@@ -78,13 +73,13 @@ test "a shut eye or glare keeps its reason after a pause" with Camera, Pace = Pa
   // Whatever hid the eye before a pause, it's `lost` if it's open after one.
   Pace.wait(150ms)
   Sitter.set_scene(Scene {})
-  driver.expect_lost(11)
+  expect_gaps(edit driver, :lost, 11)
   expect_positions(edit driver, 1)
 }
 
 test "the driver notes a poll's time, and a pause that a blink hides" with Camera, Pace = Pacer() {
   var driver = preset_driver()
-  Sitter.set_scene(Scene { lid: 1.0 })
+  shut_lid()
   for wait in [0ms, 150ms, 50ms] {
     Pace.wait(wait)
     expect driver.poll() == :gap(:blink) and driver.was_paused == (wait == 150ms)
@@ -97,7 +92,7 @@ test "a pause is a gap before a calibration too, and right after one" with Camer
   var driver = Driver(screen)
   expect settle(edit driver) is :uncalibrated
   Pace.wait(2s)
-  driver.expect_lost(11)
+  expect_gaps(edit driver, :lost, 11)
   expect driver.poll() is :uncalibrated
 
   driver.calibrate(dot => {
@@ -106,7 +101,7 @@ test "a pause is a gap before a calibration too, and right after one" with Camer
   })
 
   Pace.wait(2s)
-  driver.expect_lost(11)
+  expect_gaps(edit driver, :lost, 11)
   expect driver.pointer is none
   expect_positions(edit driver, 1)
 }
@@ -120,7 +115,7 @@ test "a calibration that gives up at once doesn't hide a pause" with Camera, Pac
   }, patience: 0s) fails CalibrationFailure.no_steady_look(middle)
 
   // The calibration took two of the twelve samples.
-  driver.expect_lost(9)
+  expect_gaps(edit driver, :lost, 9)
   expect distance(driver.poll(), lower_right) <= tolerance
 }
 

@@ -27,7 +27,7 @@ pub fn nine_dot_chooser(size: Screen = screen) -> Chooser {
   chooser
 }
 
-// This and the next have then polled a steady look 150 times. The targets come only after that.
+// A chooser that skipped the dots, polled a steady look 150 times, and only then got its targets.
 pub fn preset_chooser_looking_at(
   pixel: Position,
   take targets: List<Target> = [first_target, second_target],
@@ -37,7 +37,8 @@ pub fn preset_chooser_looking_at(
   chooser
 }
 
-// The pixel is one of the usual screen, whatever the chooser's size.
+// A chooser that showed the dots, and has just polled a steady look 150 times. The pixel is one of
+// the usual screen, whatever the chooser's size.
 pub fn nine_dot_chooser_looking_at(pixel: Position, size: Screen = screen) -> Chooser {
   var chooser = nine_dot_chooser(size)
   look_at(pixel)

@@ -1,7 +1,7 @@
 // Makes calibrated drivers, and polls them. `preset_driver` is in gaze.tests, since it sets a
 // private field.
 
-import ../../gaze { Driver, Position, Reading, Screen, preset_driver }
+import ../../gaze { Driver, Gap, Position, Reading, Screen, preset_driver }
 import ../../simulator { Point }
 import ./display { screen }
 import ./sitter { look_at }
@@ -13,7 +13,7 @@ pub fn nine_dot_driver(size: Screen = screen) -> Driver {
   driver
 }
 
-// This and the next have then given 150 positions of a steady look.
+// A driver that skipped the dots, and has just given 150 positions of a steady look.
 pub fn preset_driver_looking_at(pixel: Position) -> Driver {
   look_at(pixel)
   var driver = preset_driver()
@@ -21,7 +21,8 @@ pub fn preset_driver_looking_at(pixel: Position) -> Driver {
   driver
 }
 
-// The pixel is one of the usual screen, whatever the driver's size.
+// A driver that showed the dots, and has just given 150 positions of a steady look. The pixel is
+// one of the usual screen, whatever the driver's size.
 pub fn nine_dot_driver_looking_at(pixel: Position, size: Screen = screen) -> Driver {
   var driver = nine_dot_driver(size)
   look_at(pixel)
@@ -39,7 +40,7 @@ pub fn distance(reading: Reading, target: Position) -> F64 {
 
 // The reading once the filter holds only new samples.
 pub fn settle(edit driver: Driver) -> Reading {
-  for _ in 0..11 { _ = driver.poll() }
+  skip_polls(edit driver, 11)
   driver.poll()
 }
 
@@ -49,4 +50,16 @@ pub fn expect_positions(edit driver: Driver, polls: Size) {
 
 pub fn expect_positions_near(edit driver: Driver, target: Position, polls: Size) {
   for _ in 0..polls { expect distance(driver.poll(), target) <= tolerance }
+}
+
+// Expects each poll to be that gap, and to leave the pointer where it was.
+pub fn expect_gaps(edit driver: Driver, gap: Gap, polls: Size) {
+  pointer = driver.pointer
+  for _ in 0..polls {
+    expect driver.poll() == :gap(gap) and driver.pointer == pointer
+  }
+}
+
+pub fn skip_polls(edit driver: Driver, polls: Size) {
+  for _ in 0..polls { _ = driver.poll() }
 }
