@@ -5,13 +5,13 @@ import ../../choosing { Chooser, Target, chooser_around }
 import ../../gaze { Position, preset_driver }
 import ../../simulator { Point, Simulator, Sitter }
 import ../helpers/choosers {
-  choices, first_target, nine_dot_chooser, positions_to_choose, positions_to_choose_with,
-  preset_chooser_looking_at, whole_screen,
+  choices, first_target, nine_dot_chooser, nine_dot_chooser_looking_at, positions_to_choose,
+  positions_to_choose_with, preset_chooser_looking_at, whole_screen,
 }
 import ../helpers/display { lower_right, middle, upper_left }
 import ../helpers/fixtures { Percent }
 import ../helpers/pacer { Pace, Pacer, frame_time }
-import ../helpers/sitter { look_at, look_at_place }
+import ../helpers/sitter { look_at, look_at_place, open_lid, shut_lid }
 
 with Camera, Sitter = Simulator()
 
@@ -93,4 +93,27 @@ test "at any pace, no target is chosen by a look that had ended, or by a jump ov
 
   chooser.set_targets([Target { ..whole_screen, left: 200, width: 1500, dwell_time: 1ms * dwell }])
   expect chooser.slow_choices(12, 1ms * wait).is_empty() and chooser.dwell() is none
+}
+
+test "a blink holds a slow dwell's count, so its eighth position still chooses"
+    with Camera, Pace = Pacer() {
+  set_time_limit(120s)
+  var chooser = nine_dot_chooser_looking_at(upper_left)
+  _ = chooser.slow_choices(20, 46ms)
+  chooser.set_targets([Target { ..first_target, dwell_time: 100ms }])
+  expect chooser.slow_choices(5, 46ms).is_empty()
+
+  shut_lid()
+  for poll in 0..2 + 11 + 3 {
+    if poll == 2 { open_lid() }
+    Pace.wait(46ms)
+    report = chooser.poll()
+    expect if poll < 2 + 11 {
+      report.reading == :gap(:blink)
+    } else {
+      report.reading is :position(_)
+    }
+
+    expect report.chosen == if poll == 2 + 11 + 2 { 1 } else { none }
+  }
 }

@@ -2,11 +2,14 @@
 
 import ../../camera { Camera }
 import ../../gaze { Driver, Position, preset_driver }
-import ../../simulator { Glare, Scene, Simulator, Sitter }
-import ../helpers/display { middle }
-import ../helpers/drivers { distance, nine_dot_driver_looking_at, settle, tolerance }
-import ../helpers/fixtures { Pose }
-import ../helpers/sitter { look_at }
+import ../../simulator { Glare, Point, Scene, Simulator, Sitter }
+import ../helpers/display { middle, upper_left }
+import ../helpers/drivers {
+  distance, expect_gaps, expect_positions_near, nine_dot_driver_looking_at, settle, skip_polls,
+  tolerance,
+}
+import ../helpers/fixtures { HotPixel, Pose }
+import ../helpers/sitter { look_at, open_lid, shut_lid }
 
 with Camera, Sitter = Simulator()
 
@@ -73,5 +76,21 @@ test "after a long blink, the pointer comes back to where it stood" {
   expect readings.any(reading => reading is :gap(_)) and readings.last() is some(:position(_))
   for reading in readings {
     expect reading is :gap(_) or distance(reading, before) <= 5.0
+  }
+}
+
+test "a hot pixel doesn't pass for a shut eye's reflection, or hinder the search for it" {
+  set_time_limit(120s)
+  var driver = nine_dot_driver_looking_at(upper_left)
+  with Camera = HotPixel(315, 238) {
+    skip_polls(edit driver, 50)
+    shut_lid()
+    expect_gaps(edit driver, :blink, 99)
+    expect_gaps(edit driver, :lost, 51)
+
+    Sitter.set_scene(Scene { ..Sitter.scene(), head: Point(120.0, 380.0) })
+    open_lid()
+    expect_gaps(edit driver, :lost, 11)
+    expect_positions_near(edit driver, upper_left, 1)
   }
 }

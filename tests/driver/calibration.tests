@@ -4,7 +4,7 @@ import ../../camera { Camera, Exposure, Lamp, Pixels, Sensor, Window }
 import ../../gaze { CalibrationFailure, CameraFault, Driver, Position, preset_driver }
 import ../../simulator { Glare, Scene, Simulator, Sitter }
 import ../helpers/display { DisplayClosed, middle, screen }
-import ../helpers/drivers { distance, nine_dot_driver, settle, tolerance }
+import ../helpers/drivers { distance, nine_dot_driver, settle, skip_polls, tolerance }
 import ../helpers/pacer { camera_time }
 import ../helpers/sitter { look_at, shut_lid }
 
@@ -182,4 +182,31 @@ test "a sitter whose glare has moved to the other lamp can calibrate again" {
   driver.calibrate(look_at, patience: 2s)
   look_at(middle)
   expect distance(settle(edit driver), middle) <= tolerance
+}
+
+test "a pupil that narrows after a calibration leaves a top corner within 55 pixels" {
+  set_time_limit(120s)
+  Sitter.set_scene(Scene { pupil_radius: 22.0 })
+  var driver = nine_dot_driver()
+  corner = Position { x: 1860, y: 43 }
+  Sitter.set_scene(Scene { pupil_radius: 14.0 })
+  look_at(corner)
+  skip_polls(edit driver, 150)
+  for _ in 0..500 { expect distance(driver.poll(), corner) <= 55.0 }
+}
+
+test "a look 100 pixels beside a corner dot passes, and leaves the pointer about 85 off there" {
+  set_time_limit(120s)
+  var driver = Driver(screen)
+  corner = Position { x: 192, y: 108 }
+  driver.calibrate(dot => look_at(if dot == corner { Position { x: 292, y: 108 } } else { dot }))
+  look_at(corner)
+  skip_polls(edit driver, 150)
+  for _ in 0..200 { expect 80.0 <= distance(driver.poll(), corner) <= 90.0 }
+}
+
+test "a failed calibration says why" {
+  expect "{CalibrationFailure.looks_disagree}" == "the eye wasn't on all nine dots"
+  expect "{CalibrationFailure.no_steady_look(middle)}"
+    == "the eye didn't come to rest on the dot at (960, 540)"
 }

@@ -1,7 +1,7 @@
 // What a poll does when the camera fails, and afterward.
 
 import ../../camera { Camera }
-import ../../gaze { preset_driver }
+import ../../gaze { CameraFault, preset_driver }
 import ../../simulator { Simulator, Sitter }
 import ../helpers/display { middle }
 import ../helpers/drivers { distance, settle, tolerance }
@@ -25,4 +25,10 @@ test "a camera's fault in the middle of a blink doesn't make the eye lost" {
   Camera.capture.answer_next(:failed)
   expect driver.poll() fails :no_frame
   expect driver.poll() == :gap(:blink) and driver.pointer == pointer
+}
+
+test "a camera's fault says what went wrong" {
+  expect "{CameraFault.no_frame}" == "the camera didn't deliver a frame"
+  expect "{CameraFault.window_stuck}" == "the camera didn't move its window"
+  expect "{CameraFault.clock_stuck}" == "the camera's clock has stopped"
 }

@@ -1,15 +1,15 @@
 // What glare and hot pixels do to the pointer.
 
-import ../../camera { Camera }
+import ../../camera { Camera, Lamp }
 import ../../gaze { Position, preset_driver }
 import ../../simulator { Glare, Point, Scene, Simulator, Sitter }
-import ../helpers/display { middle }
+import ../helpers/display { middle, upper_left }
 import ../helpers/drivers {
-  distance, expect_positions, expect_positions_near, nine_dot_driver, nine_dot_driver_looking_at,
-  skip_polls, tolerance,
+  distance, expect_gaps, expect_positions, expect_positions_near, nine_dot_driver,
+  nine_dot_driver_looking_at, skip_polls, tolerance,
 }
 import ../helpers/fixtures { HotPixel }
-import ../helpers/sitter { look_at, look_at_place }
+import ../helpers/sitter { look_at, look_at_place, set_glare }
 
 with Camera, Sitter = Simulator()
 
@@ -65,4 +65,34 @@ test "faint glare or a resting lid on a small pupil's rim does no more than READ
   readings = List.filled_by(500, _ => driver.poll()).filter(reading => reading is :position(_))
   expect may_hide or not readings.is_empty()
   expect readings.all(reading => distance(reading, before) <= limit)
+}
+
+test "under glare, a speck by the other lamp's reflection leaves the pointer within 55 pixels" {
+  set_time_limit(120s)
+  target = Position { x: 430, y: 320 }
+  var driver = nine_dot_driver_looking_at(target)
+  set_glare(:off_axis)
+  skip_polls(edit driver, 200)
+
+  speck = Glare { offset: Point(1.5, -1.5), radius: -2.5 }
+  Sitter.set_scene(Scene { ..Sitter.scene(), on_axis_glare: speck })
+  readings = List.filled_by(500, _ => driver.poll())
+  expect readings.all(reading => reading is :gap(_) or distance(reading, target) <= 55.0)
+  expect readings.last() is some(:position(_))
+}
+
+test "glare that moves to the only lamp that a sitter was seen under is a gap, until it clears" {
+  set_time_limit(120s)
+  (first, second) = each((Lamp.on_axis, Lamp.off_axis), (Lamp.off_axis, Lamp.on_axis))
+  set_glare(first)
+  var driver = nine_dot_driver_looking_at(upper_left)
+  set_glare(second)
+  expect_gaps(edit driver, :glare, 200)
+
+  set_glare(none)
+  skip_polls(edit driver, 149)
+  expect_positions(edit driver, 1)
+
+  set_glare(second)
+  expect_positions_near(edit driver, upper_left, 200)
 }
