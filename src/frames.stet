@@ -10,9 +10,6 @@ const max_attempts = 4
 // Every wait goes by the camera's clock, so one that doesn't move in this many pairs is a fault.
 const max_stalled_pairs = 1000
 
-// Only a lamp's mirror image, in the cornea or in eyeglasses, is brighter than this.
-const shine_level = 225
-
 pub type CameraFault = no_frame | window_stuck | clock_stuck
 
 pub CameraFault is Shown {
@@ -134,72 +131,21 @@ pub fn Pair.nearest_sample(self, place: Point) -> (Int, Int)? {
   (x, y)
 }
 
-pub fn Pair.difference(self, x: Int, y: Int) -> Int {
+// A raw sample is just what the camera delivered. shine.stet has the ones with hot pixels mended.
+pub fn Pair.raw_difference(self, x: Int, y: Int) -> Int {
   claim result == @first.pixels[y][x] - @second.pixels[y][x]
 
   Int(@first.pixels[y][x]) - Int(@second.pixels[y][x])
 }
 
-// The difference, with a hot pixel filled in from its neighbors.
-pub fn Pair.mended_difference(self, x: Int, y: Int) -> Int {
-  if not @either_shines(x, y) { return @difference(x, y) }
-  @light(:on_axis, x, y) - @light(:off_axis, x, y)
-}
-
 // A sample of one lamp's frame, which is unlit if the lighting leaves that lamp out.
-pub fn Pair.brightness(self, lamp: Lamp, x: Int, y: Int) -> Int { @frame_for(lamp).pixels[y][x] }
-
-pub fn Pair.shines(self, lamp: Lamp, x: Int, y: Int) -> Bool {
-  @has(x, y) and @brightness(lamp, x, y) > shine_level
+pub fn Pair.raw_brightness(self, lamp: Lamp, x: Int, y: Int) -> Int {
+  @frame_for(lamp).pixels[y][x]
 }
 
-fn Pair.either_shines(self, x: Int, y: Int) -> Bool {
-  max(@first.pixels[y][x], @second.pixels[y][x]) > shine_level
-}
-
-// Whether a sample shines because its pixel is faulty. It's then alone, while the lens spreads any
-// real light over several, or it juts out from a reflection and shines in the other frame too. A
-// survey skips a pixel's neighbors, so there's no telling there.
-pub fn Pair.is_hot(self, lamp: Lamp, x: Int, y: Int) -> Bool {
-  if not @shines(lamp, x, y) or @window.step > 1 { return false }
-
-  touching = neighbors(x, y).count(((column, row)) => @shines(lamp, column, row))
-  touching == 0 or (touching <= 2 and @shines(:on_axis, x, y) and @shines(:off_axis, x, y))
-}
-
-// A sample's brightness, or the mean of its neighbors' if it's hot.
-pub fn Pair.light(self, lamp: Lamp, x: Int, y: Int) -> Int {
-  if not @is_hot(lamp, x, y) { return @brightness(lamp, x, y) }
-
-  var sum = 0, count = 0
-  for (column, row) in neighbors(x, y) {
-    if not @has(column, row) { continue }
-    sum += @brightness(lamp, column, row)
-    count += 1
-  }
-
-  sum / count
-}
-
-fn neighbors(x: Int, y: Int) -> [(Int, Int); 4] { [(x - 1, y), (x + 1, y), (x, y - 1), (x, y + 1)] }
-
-// Whether either frame shines at a sample, or within a margin of it. Hot pixels don't count.
-pub fn Pair.is_near_shine(self, x: Int, y: Int, margin: Int) -> Bool {
-  for row in y - margin..=y + margin {
-    for column in x - margin..=x + margin {
-      if not @has(column, row) or not @either_shines(column, row) { continue }
-      if Lamp.all.any(lamp => @shines(lamp, column, row) and not @is_hot(lamp, column, row)) {
-        return true
-      }
-    }
-  }
-
-  false
-}
-
-// How many of a row's samples are above the shine level.
-pub fn Pair.shiny_count(self, lamp: Lamp, y: Int) -> Int {
-  @frame_for(lamp).pixels[y][..@window.columns].count(sample => sample > shine_level)
+// How many of a row's samples are brighter than a level, in one lamp's frame.
+pub fn Pair.count_above(self, lamp: Lamp, y: Int, level: u8) -> Int {
+  @frame_for(lamp).pixels[y][..@window.columns].count(sample => sample > level)
 }
 
 pub fn Lighting.lights(self, lamp: Lamp) -> Bool { @first == lamp or @second == lamp }

@@ -5,7 +5,7 @@ with Camera = Simulator(noise: 0)
 
 fn difference_at(x: Int, y: Int, lighting: Lighting = :alternating) -> Int {
   var frames = Frames()
-  frames.capture(around_eye, lighting, pair => pair.difference(x, y))
+  frames.capture(around_eye, lighting, pair => pair.raw_difference(x, y))
 }
 
 test "the pupil stands above the iris under every lighting" {
@@ -22,14 +22,14 @@ test "only the reflections shine" {
   var frames = Frames()
   levels = frames.capture(around_eye, :alternating, pair => {
     [
-      pair.brightness(:on_axis, 48, 48),
-      pair.brightness(:off_axis, 57, 48),
-      pair.brightness(:on_axis, 48, 38),
+      pair.raw_brightness(:on_axis, 48, 48),
+      pair.raw_brightness(:off_axis, 57, 48),
+      pair.raw_brightness(:on_axis, 48, 38),
     ]
   })
 
   expect levels == [255, 255, 165]
-  expect frames.capture(around_eye, :alternating, pair => pair.shiny_count(:on_axis, 48)) == 5
+  expect frames.capture(around_eye, :alternating, pair => pair.count_above(:on_axis, 48, 225)) == 5
 }
 
 test "frames of the old window are thrown away" with Camera = Simulator(noise: 0, window_lag: 3) {
@@ -90,7 +90,7 @@ test "a pair's pixels are of one window, whichever frames are late or torn" (
       seen = frames.capture(
         window,
         request.lighting,
-        pair => (pair.brightness(:on_axis, 5, 5), pair.difference(5, 5)),
+        pair => (pair.raw_brightness(:on_axis, 5, 5), pair.raw_difference(5, 5)),
       ) catch _ {
         expect mishaps.any(mishap => mishap is not :on_time)
         continue

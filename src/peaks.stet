@@ -3,6 +3,7 @@
 import ./frames { Pair }
 import ./point { Point, origin }
 import ./pupil { iris_reach, min_contrast }
+import ./shine
 import ./windows
 
 // A peak has to stay high for this far along each diagonal, which a reflection doesn't.
@@ -47,7 +48,7 @@ fn highest(pair: Pair, known: [Point] = []) -> Point? {
       height = prominence(pair, x, y, reach, to_beat) else continue
 
       // From beside a reflection, most of the pupil's edge would be hidden behind it.
-      if pair.is_near_shine(x, y, reach.plateau) { continue }
+      if shine.is_near_reflection(pair, x, y, reach.plateau) { continue }
       place = windows.on_sensor(pair.window, Point.of_pixel(x, y))
       if known.any(other => other.distance_to(place) < F64(iris_reach)) { continue }
       best = place
@@ -70,15 +71,19 @@ fn Reach.new(step: Int) -> Reach {
 }
 
 // How far a sample stands above a ring around it, or none unless that's more than `to_beat`.
+// This runs all over a window, so it saves time by reading raw samples. In a close-up, a hot pixel
+// spoils only the few places that read it, and a pupil has others. A survey's can't be mended.
 fn prominence(pair: Pair, x: Int, y: Int, reach: Reach, to_beat: Int) -> Int? {
   Reach { plateau, straight, diagonal } = reach
   if not pair.has(x - plateau, y - plateau) or not pair.has(x + plateau, y + plateau) {
     return none
   }
 
-  var level = pair.difference(x, y)
+  var level = pair.raw_difference(x, y)
   for row in [y - plateau, y + plateau] {
-    for column in [x - plateau, x + plateau] { level = min(level, pair.difference(column, row)) }
+    for column in [x - plateau, x + plateau] {
+      level = min(level, pair.raw_difference(column, row))
+    }
   }
 
   var lowest: Int? = none
@@ -90,7 +95,7 @@ fn prominence(pair: Pair, x: Int, y: Int, reach: Reach, to_beat: Int) -> Int? {
   ] {
     for (column, row) in [(x + across, y + down), (x - across, y - down)] {
       if not pair.has(column, row) { continue }
-      height = level - pair.difference(column, row)
+      height = level - pair.raw_difference(column, row)
       if height <= to_beat { return none }
       lowest = min(height, lowest else height)
     }

@@ -7,6 +7,7 @@ import ../camera { Lamp }
 import ./ellipse { Ellipse }
 import ./frames { Pair }
 import ./point { Point, origin }
+import ./shine { mended_difference }
 import ./windows
 
 // Sizes are in the sensor's pixels.
@@ -87,7 +88,7 @@ fn median_on_ring(pair: Pair, lamp: Lamp, center: Point, radius: F64) -> Int? {
   var levels = [0; 8], count = 0
   for ray in 0..ray_count by ray_count / 8 {
     (x, y) = pair.nearest_sample(center.plus(directions[ray].times(radius))) else continue
-    levels[count] = pair.brightness(lamp, x, y)
+    levels[count] = pair.raw_brightness(lamp, x, y)
     count += 1
   }
 
@@ -122,9 +123,10 @@ fn outline_from(pair: Pair, seed: Point) -> Outline? {
   if is_pupil { Outline { seed, ellipse, edge_count } } else { none }
 }
 
-// The median difference near a point, which a reflection there can't sway.
+// The median difference near a point. Neither a reflection nor a hot pixel can sway a median, so
+// the samples needn't be mended.
 fn level_around(pair: Pair, place: Point) -> Int? {
-  var levels = try levels_near(pair, place, (x, y) => pair.difference(x, y))
+  var levels = try levels_near(pair, place, (x, y) => pair.raw_difference(x, y))
   sorted.sort_unstable(edit levels, (a, b) => a < b)
   levels[12]
 }
@@ -132,7 +134,8 @@ fn level_around(pair: Pair, place: Point) -> Int? {
 // The halos of two small spots of glare, one from each lamp, can differ by a disc that's as flat
 // and round as a pupil. But in its own frame, a halo fades toward its rim.
 fn is_evenly_lit(pair: Pair, center: Point) -> Bool {
-  levels = levels_near(pair, center, (x, y) => pair.brightness(:on_axis, x, y)) else return false
+  levels =
+    levels_near(pair, center, (x, y) => pair.raw_brightness(:on_axis, x, y)) else return false
 
   // This compares the median with the fourth lowest, in less time than a sort would take.
   levels.any(low => {
@@ -163,7 +166,7 @@ fn cast_ray(pair: Pair, seed: Point, direction: Point, threshold: F64) -> RayEnd
   for distance in 1..=2 * max_radius {
     place = seed.plus(direction.times(F64(distance)))
     level = difference_at(pair, place) else break
-    if level < threshold and not is_near_shine(pair, place) {
+    if level < threshold and not is_near_reflection(pair, place) {
       if previous < threshold { return :hidden_by_reflection }
       return :edge(F64(distance) - (threshold - level) / (previous - level))
     }
@@ -182,17 +185,17 @@ fn difference_at(pair: Pair, place: Point) -> F64? {
   if not pair.has(x + 1, y + 1) { return none }
 
   across = place.x - F64(x)
-  upper = mix(F64(pair.mended_difference(x, y)), F64(pair.mended_difference(x + 1, y)), across)
+  upper = mix(F64(mended_difference(pair, x, y)), F64(mended_difference(pair, x + 1, y)), across)
   lower =
-    mix(F64(pair.mended_difference(x, y + 1)), F64(pair.mended_difference(x + 1, y + 1)), across)
+    mix(F64(mended_difference(pair, x, y + 1)), F64(mended_difference(pair, x + 1, y + 1)), across)
   mix(upper, lower, place.y - F64(y))
 }
 
 fn mix(start: F64, end: F64, share: F64) -> F64 { start + (end - start) * share }
 
-fn is_near_shine(pair: Pair, place: Point) -> Bool {
+fn is_near_reflection(pair: Pair, place: Point) -> Bool {
   (x, y) = pair.nearest_sample(place) else return false
-  pair.is_near_shine(x, y, shine_margin)
+  shine.is_near_reflection(pair, x, y, shine_margin)
 }
 
 // Fits an ellipse to the edges, leaving out up to `strays` of them so that the rest agree with it.

@@ -3,6 +3,7 @@
 import ../camera { Lamp, window_side }
 import ./frames { Pair }
 import ./point { Point, origin }
+import ./shine
 import ./windows
 
 // The cornea is so curved that a lamp's image in it is at most a disc of this radius, in pixels. A
@@ -26,10 +27,10 @@ pub fn locate(pair: Pair, lamp: Lamp) -> Reflection {
 
   var bounds = Bounds {}
   for y in 0..pair.window.rows {
-    // Nearly every row has none, and counting is much faster than the loop below.
-    if pair.shiny_count(lamp, y) == 0 { continue }
+    // Few rows shine, and testing a whole row is much faster than the loop below.
+    if not shine.row_shines(pair, lamp, y) { continue }
     for x in 0..pair.window.columns {
-      if pair.shines(lamp, x, y) and not pair.is_hot(lamp, x, y) { bounds.include(x, y) }
+      if shine.mirrors_lamp(pair, lamp, x, y) { bounds.include(x, y) }
     }
 
     if bounds.span() > max_span { return :glare }
@@ -54,14 +55,14 @@ data Spot { center: Point, radius: F64 }
 fn measure(pair: Pair, lamp: Lamp, bounds: Bounds) -> Spot {
   var background = 0
   bounds.visit(pair, margin: 2, (x, y) => {
-    if bounds.distance_to(x, y) == 2 and not pair.shines(lamp, x, y) {
-      background = max(background, pair.brightness(lamp, x, y))
+    if bounds.distance_to(x, y) == 2 and not shine.shines(pair, lamp, x, y) {
+      background = max(background, pair.raw_brightness(lamp, x, y))
     }
   })
 
   var sum = origin, squares = 0.0, total = 0.0
   bounds.visit(pair, margin: 1, (x, y) => {
-    weight = F64(max(pair.light(lamp, x, y) - background, 0))
+    weight = F64(max(shine.mended_brightness(pair, lamp, x, y) - background, 0))
     sum = sum.plus(Point.of_pixel(x, y).times(weight))
     squares += F64(x * x + y * y) * weight
     total += weight

@@ -12,16 +12,16 @@ cp src/*.stet "$work/src"
 cp test/probe/calls.stet "$work/test/probe"
 check=$PWD/test/two_windows.sh
 
-# Gives Pair.shiny_count a new body, which makes `scratch` from $1 and then runs $2. The check has
+# Gives Pair.count_above a new body, which makes `scratch` from $1 and then runs $2. The check has
 # to fail, and print $3.
 expect_caught() {
-  sed '/^pub fn Pair.shiny_count/,/^}/d' src/frames.stet > "$work/src/frames.stet"
+  sed '/^pub fn Pair.count_above/,/^}/d' src/frames.stet > "$work/src/frames.stet"
   cat >> "$work/src/frames.stet" <<END
 
-pub fn Pair.shiny_count(self, lamp: Lamp, y: Int) -> Int {
+pub fn Pair.count_above(self, lamp: Lamp, y: Int, level: u8) -> Int {
   var scratch = $1
   $2
-  scratch[y].count(sample => sample > shine_level)
+  scratch[y].count(sample => sample > level)
 }
 END
 
