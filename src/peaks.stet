@@ -39,7 +39,7 @@ pub fn Leads.next(edit self) -> Point? {
 }
 
 // The most prominent peak that isn't near any of `known`. Both are in the sensor's pixels.
-fn highest(pair: Pair, known: [Point] = []) -> Point? {
+fn highest(pair: Pair, known: [Point]) -> Point? {
   reach = Reach(pair.window.step)
   stride = max(reach.plateau, 1)
   var best: Point? = none, to_beat = min_contrast
@@ -59,13 +59,16 @@ fn highest(pair: Pair, known: [Point] = []) -> Point? {
   best
 }
 
-// The distances above, in a window's samples.
+// Where `prominence` reads around a place, in a window's samples. The plateau is in the pupil, and
+// the ring is on the iris, `straight` along one axis or `diagonal` along both.
 data Reach { plateau: Int, straight: Int, diagonal: Int }
 
 fn Reach.new(step: Int) -> Reach {
   Reach {
     plateau: plateau_reach / step,
     straight: iris_reach.ceil_div(step),
+
+    // 5 / 7 is about 1 / √2, which puts the diagonal places on the same ring as the straight ones.
     diagonal: (iris_reach * 5 / 7).ceil_div(step),
   }
 }
