@@ -30,13 +30,13 @@ spec fn Cornea.takes_either_lamp(self) -> Bool {
 }
 
 // Takes one pair's reflections, and gives the point as it was when the pupil was seen. That's
-// `pupil_lag` of the way from the first frame to the second.
+// `second_frame_share` of the way from the first frame to the second.
 pub fn Cornea.locate(
   edit self,
   on_axis: Point?,
   off_axis: Point?,
   times: FrameTimes,
-  pupil_lag: F64,
+  second_frame_share: F64,
 ) -> Point? {
   claim if (old self).takes_either_lamp() {
     (result is none) == (on_axis is none and off_axis is none)
@@ -55,7 +55,7 @@ pub fn Cornea.locate(
   by_off_axis = @anchor_from(:off_axis, off_axis)
   earlier = by_on_axis else return by_off_axis
   later = by_off_axis else return earlier
-  earlier.toward(later, pupil_lag)
+  earlier.toward(later, second_frame_share)
 }
 
 // Where the anchor's reflection was during one lamp's frame.

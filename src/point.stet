@@ -1,3 +1,5 @@
+import math { tau }
+
 // A place or a displacement in a plane, in fractions of a pixel.
 pub data Point { x: F64, y: F64 }
 
@@ -23,4 +25,12 @@ pub fn mean(points: [Point]) -> Point {
   var sum = origin
   for point in points { sum = sum.plus(point) }
   sum.times(1.0 / F64(points.size))
+}
+
+// Evenly spaced points on a circle of radius 1 around the origin.
+pub fn unit_circle(count: Size) -> List<Point> {
+  List.filled_by(count, i => {
+    angle = tau * F64(i) / F64(count)
+    Point(angle.cos(), angle.sin())
+  })
 }

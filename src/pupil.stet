@@ -1,17 +1,15 @@
 // Finds the pupil's outline, by casting rays from a point inside it until the difference falls.
 // That reads a few hundred of a window's samples, and not all of them.
 
-import math { tau }
 import sorted
-import ../camera { Lamp }
 import ./ellipse { Ellipse }
 import ./frames { Pair }
-import ./point { Point, origin }
+import ./point { Point, origin, unit_circle }
 import ./shine { mended_difference }
 import ./windows
 
 // Sizes are in the sensor's pixels.
-const min_radius = 6.0
+pub const min_radius = 6.0
 const max_radius = 24
 
 // From a pupil's center, this far reaches the iris.
@@ -41,10 +39,7 @@ const max_seed_miss = 0.25
 // How far a reflection's blur reaches past the samples that shine.
 const shine_margin = 2
 
-const directions: List<Point> = List.filled_by(ray_count, ray => {
-  angle = tau * F64(ray) / F64(ray_count)
-  Point(angle.cos(), angle.sin())
-})
+const directions = unit_circle(ray_count)
 
 // Returns the center of the pupil around `seed`, or none unless there's a whole one. Both are in
 // the sensor's pixels, while the functions below work in the window's.
@@ -64,36 +59,6 @@ pub fn locate(pair: Pair, seed: Point) -> Point? {
 
   center = outline.center()
   if is_evenly_lit(pair, center) { windows.on_sensor(pair.window, center) } else { none }
-}
-
-// A moving pupil is in one place in the on-axis frame, and in another in the off-axis one. Its
-// outline in their difference is this share of the way from the first to the second, which goes by
-// how much it stands out from the iris in each.
-pub fn lag(pair: Pair, center: Point) -> F64 {
-  place = windows.in_window(pair.window, center)
-  bright = max(contrast_under(pair, :on_axis, place), 1)
-  dark = max(-contrast_under(pair, :off_axis, place), 1)
-  F64(dark) / F64(bright + dark)
-}
-
-// How much brighter the pupil is than the iris, in one lamp's frame.
-fn contrast_under(pair: Pair, lamp: Lamp, center: Point) -> Int {
-  inside = median_on_ring(pair, lamp, center, min_radius) else return 0
-  outside = median_on_ring(pair, lamp, center, F64(iris_reach)) else return 0
-  inside - outside
-}
-
-// The median brightness of those of eight places around a point that are in the window.
-fn median_on_ring(pair: Pair, lamp: Lamp, center: Point, radius: F64) -> Int? {
-  var levels = [0; 8], count = 0
-  for ray in 0..ray_count by ray_count / 8 {
-    (x, y) = pair.nearest_sample(center.plus(directions[ray].times(radius))) else continue
-    levels[count] = pair.raw_brightness(lamp, x, y)
-    count += 1
-  }
-
-  sorted.sort_unstable(edit levels[..count], (a, b) => a < b)
-  levels[..count].get(count / 2)
 }
 
 // An ellipse that's measured from `seed`, and how many edges lie on it.

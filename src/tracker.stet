@@ -11,6 +11,7 @@ import ./reflection { Reflection }
 import ./sample { Gap, Sample, Sight }
 import ./search { Search }
 import ./spacing { FrameTimes }
+import ./timed_pupil { TimedPupil }
 import ./windows
 
 // Moving the window costs some sensors a few frames, so it stays until the pupil is this far off.
@@ -90,7 +91,7 @@ fn Tracker.follow(edit self, view: View) -> Sight {
   if view.has_glare() { return :gap(:glare) }
 
   unseen: Gap = if @seen_at is none { :lost } else { :blink }
-  center = view.pupil else return :gap(unseen)
+  TimedPupil { center, second_frame_share } = view.pupil else return :gap(unseen)
   if view.on_axis is :absent and view.off_axis is :absent { return :gap(unseen) }
 
   if center.distance_to(@aim) > slack { @aim = center }
@@ -100,7 +101,7 @@ fn Tracker.follow(edit self, view: View) -> Sight {
   times = FrameTimes { on_axis: view.first_time, off_axis: view.time }
 
   // The cornea can't be placed if glare has never let both lamps be seen together.
-  anchor = @cornea.locate(view.on_axis.place(), view.off_axis.place(), times, view.pupil_lag)
+  anchor = @cornea.locate(view.on_axis.place(), view.off_axis.place(), times, second_frame_share)
     else return :gap(:glare)
   :offset(center.minus(anchor))
 }
@@ -109,24 +110,21 @@ fn Tracker.follow(edit self, view: View) -> Sight {
 data View {
   first_time: Duration,
   time: Duration,
-  pupil: Point?,
-  pupil_lag: F64,
+  pupil: TimedPupil?,
   on_axis: Reflection,
   off_axis: Reflection,
 }
 
 fn View.new(pair: Pair, expected: Point) -> View {
   claim never allocates
-  claim last pupil.locate returned center and identical(result.pupil, center)
+  claim last pupil.locate returned center and identical(result.pupil?.center, center)
   claim identical(result.on_axis, reflection.locate(pair, :on_axis))
   claim identical(result.off_axis, reflection.locate(pair, :off_axis))
 
-  found = find_pupil(pair, expected)
   View {
     first_time: pair.first_time,
     time: pair.time,
-    pupil: found,
-    pupil_lag: if found is some(place) { pupil.lag(pair, place) } else { 0.0 },
+    pupil: find_pupil(pair, expected).map(center => TimedPupil(pair, center)),
     on_axis: reflection.locate(pair, :on_axis),
     off_axis: reflection.locate(pair, :off_axis),
   }

@@ -246,8 +246,7 @@ test "a pupil without a reflection is a blink" {
   view = View {
     first_time: time,
     time,
-    pupil: tracker.aim,
-    pupil_lag: 0.5,
+    pupil: TimedPupil { center: tracker.aim, second_frame_share: 0.5 },
     on_axis: :absent,
     off_axis: :absent,
   }
@@ -380,7 +379,7 @@ test "no hot pixel by a reflection does harm, whichever lamp glares" (
 // Where the tracker puts the pupil, once it has had a few samples to find it.
 fn Tracker.settled_pupil(edit self) -> Point {
   for _ in 0..8 { _ = @sample() }
-  @look().pupil else panic("no pupil")
+  @look().pupil?.center else panic("no pupil")
 }
 
 test "a still pupil is put in the same place, whether it was followed there or searched for" (
