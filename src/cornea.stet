@@ -2,8 +2,9 @@
 // calibration outlasts a switch of lamps.
 
 import ../camera { Lamp }
+import ./frames { FrameTimes }
 import ./point { Point }
-import ./spacing { FrameTimes, Sighting, Spacing }
+import ./spacing { Sighting, Spacing }
 
 // The point is the reflection of `anchor`.
 pub type Cornea {

@@ -1,6 +1,6 @@
 // Locates a pair's reflections, on a clock that's too coarse to matter.
 fn Cornea.see(edit self, on_axis: Point?, off_axis: Point?) -> Point? {
-  @locate(on_axis, off_axis, FrameTimes { on_axis: 0s, off_axis: 0s }, second_frame_share: 0.5)
+  @locate(on_axis, off_axis, FrameTimes { first: 0s, second: 0s }, second_frame_share: 0.5)
 }
 
 test "either reflection gives the same point, once both have been seen twice" {

@@ -48,14 +48,15 @@ pub fn Frames.new() -> Frames { Frames { first: Frame {}, second: Frame {} } }
 
 pub fn Frames.begin_sample(edit self) { @began_at = none }
 
-// `time` is that of the second frame.
+// When each frame of a pair was read. A moving head is in a different place in each.
+pub data FrameTimes { first: Duration, second: Duration }
+
 pub type Pair {
   first: read Frame,
   second: read Frame,
   pub readonly window: Window,
   pub readonly lighting: Lighting,
-  pub readonly first_time: Duration,
-  pub readonly time: Duration,
+  pub readonly times: FrameTimes,
 }
   // Frames from different window positions are never subtracted from each other.
   claim @first.window == @window and @second.window == @window
@@ -74,13 +75,16 @@ pub fn Frames.capture<R: Plain>(
     keeps_first_time(old @began_at, @began_at) and last_frame_was_at(@time)
   }
 
-  first_time = @first.capture(window, lighting.first, edit @began_at)
-  time = @second.capture(window, lighting.second, edit @began_at)
-  @stalled_pairs = if time == @time { @stalled_pairs + 1 } else { 0 }
-  @time = time
+  times = FrameTimes {
+    first: @first.capture(window, lighting.first, edit @began_at),
+    second: @second.capture(window, lighting.second, edit @began_at),
+  }
+
+  @stalled_pairs = if times.second == @time { @stalled_pairs + 1 } else { 0 }
+  @time = times.second
   if @stalled_pairs >= max_stalled_pairs { fail CameraFault.clock_stuck }
 
-  examine(Pair { first: @first, second: @second, window, lighting, first_time, time })
+  examine(Pair { first: @first, second: @second, window, lighting, times })
 }
 
 // Reads frames until one is of the window that was asked for, and returns its time. If `began_at`

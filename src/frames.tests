@@ -48,11 +48,11 @@ test "a clock that stands still for 1,000 pairs is a fault, until it moves again
   }
 
   for _ in 0..999 {
-    _ = frames.capture(around_eye, :alternating, pair => pair.time)
+    _ = frames.capture(around_eye, :alternating, pair => pair.times.second)
   }
 
-  expect frames.capture(around_eye, :alternating, pair => pair.time) fails :clock_stuck
-  expect frames.capture(around_eye, :alternating, pair => pair.time) > 0s
+  expect frames.capture(around_eye, :alternating, pair => pair.times.second) fails :clock_stuck
+  expect frames.capture(around_eye, :alternating, pair => pair.times.second) > 0s
 }
 
 test "half a pair is no pair" {

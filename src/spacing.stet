@@ -1,6 +1,7 @@
 // Learns the step from the on-axis lamp's reflection to the off-axis one's. They're seen in
 // different frames, so a single pair can't tell that step from a movement of the head.
 
+import ./frames { FrameTimes }
 import ./point { Point }
 
 // The mean is of about this many measures of a still head, to average out noise.
@@ -10,10 +11,7 @@ const memory = 20.0
 // sightings, and for far less beyond that, since only a steady movement can be allowed for.
 const half_weight_travel = 0.1
 
-// When each lamp's frame of a pair was read. The on-axis one comes first.
-pub data FrameTimes { on_axis: Duration, off_axis: Duration }
-
-// Both reflections in one pair.
+// Both reflections in one pair. The on-axis one is in its first frame.
 pub data Sighting { on_axis: Point, off_axis: Point, times: FrameTimes }
 
 // `mean` is known from the second sighting on, and `weight` is that of the measures in it.
@@ -40,8 +38,8 @@ pub fn Spacing.learn(edit self, later: Sighting) {
 
 // How much of the time between two on-axis frames had passed at the earlier off-axis one.
 fn share_between(earlier: FrameTimes, later: FrameTimes) -> F64 {
-  part = earlier.off_axis - earlier.on_axis
-  whole = later.on_axis - earlier.on_axis
+  part = earlier.second - earlier.first
+  whole = later.first - earlier.first
 
   // A coarse clock may not have ticked, and then the frames came one after another.
   if whole <= 0s { 0.5 } else { part.float_seconds() / whole.float_seconds() }

@@ -7,7 +7,7 @@ fn sighting_at(time: Duration, head_at: fn(F64) -> Point) -> Sighting {
   Sighting {
     on_axis: head_at(time.float_seconds()),
     off_axis: head_at((time + 2ms).float_seconds()).plus(truth),
-    times: FrameTimes { on_axis: time, off_axis: time + 2ms },
+    times: FrameTimes { first: time, second: time + 2ms },
   }
 }
 

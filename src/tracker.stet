@@ -2,7 +2,7 @@
 
 import ../camera { Sensor }
 import ./cornea { Cornea }
-import ./frames { Frames, Pair, first_frame_time, last_frame_was_at }
+import ./frames { FrameTimes, Frames, Pair, first_frame_time, last_frame_was_at }
 import ./lamps { Lamps, Outcome }
 import ./peaks { Leads }
 import ./point { Point }
@@ -10,7 +10,6 @@ import ./pupil
 import ./reflection { Reflection }
 import ./sample { Gap, Sample, Sight }
 import ./search { Search }
-import ./spacing { FrameTimes }
 import ./timed_pupil { TimedPupil }
 import ./windows
 
@@ -48,7 +47,7 @@ pub fn Tracker.sample(edit self) -> Sample {
   claim if succeeds {
     last View.new returned view
       and last Tracker.follow(_, view) returned sight
-      and identical(result, Sample { time: view.time, sight })
+      and identical(result, Sample { time: view.time(), sight })
   }
 
   @frames.begin_sample()
@@ -66,7 +65,7 @@ pub fn Tracker.sample(edit self) -> Sample {
     _ = @lamps.update(view.outcome())
   }
 
-  Sample { time: view.time, sight: @follow(view) }
+  Sample { time: view.time(), sight: @follow(view) }
 }
 
 fn Tracker.look(edit self) -> View {
@@ -81,13 +80,13 @@ fn Tracker.follow(edit self, view: View) -> Sight {
   }
 
   // Without the eye, the window waits in place, and it's a blink for the first 400 ms.
-  claim if view.shows_eye() { @seen_at == view.time } else { identical(@aim, old @aim) }
+  claim if view.shows_eye() { @seen_at == view.time() } else { identical(@aim, old @aim) }
   claim if not view.shows_eye() and not view.has_glare() {
-    is_recent = old @seen_at is some(seen_at) and view.time - seen_at <= 400ms
+    is_recent = old @seen_at is some(seen_at) and view.time() - seen_at <= 400ms
     result == :gap(if is_recent { :blink } else { :lost })
   }
 
-  if @seen_at is some(seen_at) and view.time - seen_at > longest_blink { @seen_at = none }
+  if @seen_at is some(seen_at) and view.time() - seen_at > longest_blink { @seen_at = none }
   if view.has_glare() { return :gap(:glare) }
 
   unseen: Gap = if @seen_at is none { :lost } else { :blink }
@@ -96,24 +95,21 @@ fn Tracker.follow(edit self, view: View) -> Sight {
 
   if center.distance_to(@aim) > slack { @aim = center }
   @expected = center
-  @seen_at = view.time
+  @seen_at = view.time()
   @search = Search()
-  times = FrameTimes { on_axis: view.first_time, off_axis: view.time }
 
   // The cornea can't be placed if glare has never let both lamps be seen together.
-  anchor = @cornea.locate(view.on_axis.place(), view.off_axis.place(), times, second_frame_share)
-    else return :gap(:glare)
+  anchor = @cornea.locate(
+    view.on_axis.place(),
+    view.off_axis.place(),
+    view.times,
+    second_frame_share,
+  ) else return :gap(:glare)
   :offset(center.minus(anchor))
 }
 
 // What one pair of frames shows, in the sensor's pixels.
-data View {
-  first_time: Duration,
-  time: Duration,
-  pupil: TimedPupil?,
-  on_axis: Reflection,
-  off_axis: Reflection,
-}
+data View { times: FrameTimes, pupil: TimedPupil?, on_axis: Reflection, off_axis: Reflection }
 
 fn View.new(pair: Pair, expected: Point) -> View {
   claim never allocates
@@ -122,8 +118,7 @@ fn View.new(pair: Pair, expected: Point) -> View {
   claim identical(result.off_axis, reflection.locate(pair, :off_axis))
 
   View {
-    first_time: pair.first_time,
-    time: pair.time,
+    times: pair.times,
     pupil: find_pupil(pair, expected).map(center => TimedPupil(pair, center)),
     on_axis: reflection.locate(pair, :on_axis),
     off_axis: reflection.locate(pair, :off_axis),
@@ -141,6 +136,9 @@ spec fn View.shows_eye(self) -> Bool {
 // Whether a call examined any close-ups, and the eye was in the last of them.
 pub spec fn last_pair_showed_eye() -> Bool { last View.new returned view and view.shows_eye() }
 
+// A sample's time is that of its last frame.
+fn View.time(self) -> Duration { @times.second }
+
 fn View.has_glare(self) -> Bool { @on_axis is :glare or @off_axis is :glare }
 
 fn View.outcome(self) -> Outcome {
@@ -149,7 +147,7 @@ fn View.outcome(self) -> Outcome {
     off_axis_glared: @off_axis is :glare,
     saw_pupil: @pupil is not none,
     saw_reflection: @on_axis is :spot(_) or @off_axis is :spot(_),
-    time: @time,
+    time: @time(),
   }
 }
 

@@ -244,8 +244,7 @@ test "a pupil without a reflection is a blink" {
   var tracker = Tracker(Camera.sensor())
   time = tracker.sample().time
   view = View {
-    first_time: time,
-    time,
+    times: FrameTimes { first: time, second: time },
     pupil: TimedPupil { center: tracker.aim, second_frame_share: 0.5 },
     on_axis: :absent,
     off_axis: :absent,
