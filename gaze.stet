@@ -161,7 +161,10 @@ pub fn Driver.calibrate<E>(edit self, show: fn(Position) fails E, patience: Dura
   earlier = @tracker.cornea
   @tracker.cornea.pin()
   @calibration = @fit_to_dots(show, patience) catch failure {
-    if @tracker.cornea.anchor != earlier.anchor { _ = @filter.pass(:gap(:lost)) }
+    if @tracker.cornea.reference_lamp() != earlier.reference_lamp() {
+      _ = @filter.pass(:gap(:lost))
+    }
+
     @tracker.cornea = earlier
     fail failure
   }

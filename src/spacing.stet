@@ -14,7 +14,8 @@ const half_weight_travel = 0.1
 // Both reflections in one pair. The on-axis one is in its first frame.
 pub data Sighting { on_axis: Point, off_axis: Point, times: FrameTimes }
 
-// `mean` is known from the second sighting on, and `weight` is that of the measures in it.
+// `mean` is unknown until the second sighting. It's then rough until it has settled, and never
+// becomes rough again. `weight` is that of the measures in it.
 pub type Spacing { pub readonly mean: Point? = none, weight: F64 = 0.0, latest: Sighting? = none }
 
 pub fn Spacing.new() -> Spacing { Spacing {} }

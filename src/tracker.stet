@@ -98,14 +98,15 @@ fn Tracker.follow(edit self, view: View) -> Sight {
   @seen_at = view.time()
   @search = Search()
 
-  // The cornea can't be placed if glare has never let both lamps be seen together.
-  anchor = @cornea.locate(
+  // A calibration that was made under one lamp can't use the other alone, until both have been seen
+  // together twice. It's glare that has kept them apart.
+  reference_point = @cornea.locate(
     view.on_axis.place(),
     view.off_axis.place(),
     view.times,
     second_frame_share,
   ) else return :gap(:glare)
-  :offset(center.minus(anchor))
+  :offset(center.minus(reference_point))
 }
 
 // What one pair of frames shows, in the sensor's pixels.
