@@ -158,14 +158,12 @@ pub fn Driver.calibrate<E>(edit self, show: fn(Position) fails E, patience: Dura
   // An earlier calibration only suits offsets from the point of the cornea that it was made with.
   claim if fails { identical(@tracker.cornea, old @tracker.cornea) }
 
-  earlier = @tracker.cornea
-  @tracker.cornea.pin()
+  earlier = @tracker.pin_cornea()
   @calibration = @fit_to_dots(show, patience) catch failure {
-    if @tracker.cornea.reference_lamp() != earlier.reference_lamp() {
-      _ = @filter.pass(:gap(:lost))
-    }
-
-    @tracker.cornea = earlier
+    // The filter may hold offsets from another point, which would throw the earlier calibration's
+    // pointer across the screen.
+    has_point_changed = @tracker.restore_cornea(earlier)
+    if has_point_changed { @filter.forget_samples() }
     fail failure
   }
 }
@@ -204,14 +202,14 @@ fn Driver.next_sample(edit self, after_caller: Bool) -> Sample {
   left_off = @tracker.frames.time
   sample = @tracker.sample() catch fault {
     // The eye may have blinked while the camera was down.
-    _ = @filter.pass(:gap(:lost))
+    @filter.forget_samples()
     fail fault
   }
 
   // The eye may be looking somewhere else after a pause.
   began_at = @tracker.frames.began_at else panic("a sample has no frames")
   @was_paused = after_caller and began_at - left_off > longest_wait
-  if @was_paused { _ = @filter.pass(:gap(:lost)) }
+  if @was_paused { @filter.forget_samples() }
 
   Sample { ..sample, sight: @filter.pass(sample.sight) }
 }

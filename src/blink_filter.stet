@@ -56,3 +56,10 @@ pub fn BlinkFilter.pass(edit self, sight: Sight) -> Sight {
 
   if @unbroken < span { :gap(@latest_gap) } else { :offset(mean(@recent[margin..span - margin])) }
 }
+
+// Drops the samples so far. As for a new filter, an open eye is then lost until it has settled.
+pub fn BlinkFilter.forget_samples(edit self) {
+  claim @since_gap.size == 0
+
+  self = BlinkFilter()
+}

@@ -29,3 +29,13 @@ test "a gap keeps its reason until the eye has settled" {
   expect filter.pass(gap) == gap
   for _ in 0..11 { expect filter.pass(:offset(origin)) == gap }
 }
+
+test "once its samples are forgotten, an open eye is lost until there are twelve new ones" {
+  var filter = BlinkFilter()
+  _ = filter.pass(:gap(:blink))
+  for _ in 0..12 { _ = filter.pass(:offset(Point(1.0, 2.0))) }
+
+  filter.forget_samples()
+  for _ in 0..11 { expect filter.pass(:offset(origin)) == :gap(:lost) }
+  expect filter.pass(:offset(origin)) == :offset(origin)
+}

@@ -25,7 +25,7 @@ pub unique type Tracker {
   pub readonly sensor: Sensor,
   pub readonly frames: Frames = Frames(),
   lamps: Lamps = Lamps(),
-  pub cornea: Cornea = Cornea(),
+  pub readonly cornea: Cornea = Cornea(),
   search: Search = Search(),
   aim: Point,
   expected: Point,
@@ -35,6 +35,20 @@ pub unique type Tracker {
 pub fn Tracker.new(sensor: Sensor) -> Tracker {
   middle = Point.of_pixel(sensor.width / 2, sensor.height / 2)
   Tracker { sensor, aim: middle, expected: middle }
+}
+
+// Has offsets be measured from one point of the cornea from now on, as a new calibration needs.
+// Returns the cornea as it was, to be restored if that calibration fails.
+pub fn Tracker.pin_cornea(edit self) -> Cornea {
+  earlier = @cornea
+  @cornea.pin()
+  earlier
+}
+
+// Undoes `pin_cornea`, and returns whether that changes the point that offsets are measured from.
+pub fn Tracker.restore_cornea(edit self, earlier: Cornea) -> Bool {
+  abandoned = replace(edit @cornea, earlier)
+  abandoned.reference_lamp() != earlier.reference_lamp()
 }
 
 pub fn Tracker.sample(edit self) -> Sample {
