@@ -24,7 +24,7 @@ pub unique type Chooser {
   timer: DwellTimer = DwellTimer(),
 }
   claim is_acceptable(@targets)
-  claim if @timer.dwell is some(dwell) { @targets.has(dwell.target) }
+  claim if @timer.dwell() is some(dwell) { @targets.has(dwell.target) }
   claim every method except [set_targets] { @targets == old @targets }
   claim every method except [poll, calibrate, set_screen] { identical(@driver, old @driver) }
 
@@ -41,8 +41,8 @@ pub fn Chooser.new(screen: Screen) -> Chooser uses Camera { Chooser { driver: Dr
 pub fn Chooser.set_targets(edit self, take targets: List<Target>) fails BadTarget {
   claim succeeds == is_acceptable(old targets)
   claim if succeeds { @targets == old targets } else { identical(self, old self) }
-  claim if old @timer.dwell is some(dwell) and not @targets.has(dwell.target) {
-    @timer.dwell is none
+  claim if (old self).dwell() is some(dwell) and not @targets.has(dwell.target) {
+    @timer.dwell() is none
   } else {
     identical(@timer, old @timer)
   }
@@ -69,7 +69,7 @@ pub fn Chooser.set_screen(edit self, screen: Screen) {
 }
 
 // The dwell that's under way, if there is one.
-pub fn Chooser.dwell(self) -> Dwell? { @timer.dwell }
+pub fn Chooser.dwell(self) -> Dwell? { @timer.dwell() }
 
 // Polls the driver, and says whether its reading chooses a target.
 pub fn Chooser.poll(edit self) -> Report fails CameraFault uses Camera {

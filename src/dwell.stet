@@ -18,6 +18,14 @@ const look_away_distance = 50
 // dwell time.
 pub data Dwell { target: Target, gathered: Duration }
 
+// All that's kept of a dwell. `positions` counts those on its target, including the one that began
+// it. Callers aren't shown that.
+data Progress { target: Target, gathered: Duration, positions: Size }
+
+fn Progress.is_complete(self) -> Bool {
+  @gathered >= @target.dwell_time and @positions >= positions_needed
+}
+
 // A position, as a place on the glass or beyond it, and the screen's size at the time.
 pub data Look { place: Point, screen: Screen, target: Target?, time: Duration }
 
@@ -27,22 +35,21 @@ pub type Event = look(Look) | blink | interruption
 // A choice has a place and not a pixel, so that a change of size can't pass for a look away.
 pub data Choice { number: Int, place: Point }
 
-// `positions` counts those of the dwell, if there is one. `previous` is the time of the latest
-// event if that was a position. `awaited` is the latest choice, until the sitter looks away from
-// it. The last two fields are the history that claims read.
+// `previous` is the time of the latest event if that was a position. `awaited` is the latest
+// choice, until the sitter looks away from it. The last two fields are the history that claims
+// read.
 pub type DwellTimer {
-  pub readonly dwell: Dwell? = none,
-  positions: Size = 0,
+  progress: Progress? = none,
   previous: Duration? = none,
   pub readonly awaited: Choice? = none,
   pub readonly latest_choice: ProofOnly<Choice?> = proof_only(none),
   pub readonly since_choice: ProofOnly<List<Event>> = proof_only([]),
 }
-  claim if @dwell is some(dwell) {
+  claim if @progress is some(dwell) {
     @awaited is none
       and dwell.gathered <= dwell.target.dwell_time
-      and (dwell.gathered < dwell.target.dwell_time or @positions < 8)
-      and @positions <= positions_on(dwell.target, @since_choice)
+      and (dwell.gathered < dwell.target.dwell_time or dwell.positions < 8)
+      and dwell.positions <= positions_on(dwell.target, @since_choice)
       and dwell.gathered.micros() <= micros_on(dwell.target, @since_choice)
       and if @previous is some(time) {
         @since_choice.last() is some(:look(look))
@@ -56,6 +63,19 @@ pub type DwellTimer {
   }
 
 pub fn DwellTimer.new() -> DwellTimer { DwellTimer {} }
+
+// The dwell that's under way, if there is one.
+pub fn DwellTimer.dwell(self) -> Dwell? {
+  claim result
+    == if @progress is some(kept) {
+      Dwell { target: kept.target, gathered: kept.gathered }
+    } else {
+      none
+    }
+
+  Progress { target, gathered, .. } = try @progress
+  Dwell { target, gathered }
+}
 
 // Takes the next event, and returns the number of the target that it chooses, if any.
 pub fn DwellTimer.note(edit self, event: Event) -> Int? {
@@ -93,41 +113,42 @@ pub fn DwellTimer.note(edit self, event: Event) -> Int? {
   }
 
   claim if event is :look(look) and look.target is some(target) and not is_waiting {
-    positions = if (old @dwell)?.target == target { old @positions + 1 } else { 1 }
-    gathered = if old @dwell is some(dwell) and dwell.target == target {
+    positions = if old @progress is some(dwell) and dwell.target == target {
+      dwell.positions + 1
+    } else {
+      1
+    }
+
+    gathered = if old @progress is some(dwell) and dwell.target == target {
       dwell.gathered + if old @previous is some(time) { min(look.time - time, 100ms) } else { 0s }
     } else {
       0s
     }
 
     if gathered >= target.dwell_time and positions >= 8 {
-      result == target.number and @dwell is none
+      result == target.number and @progress is none
     } else {
       result is none
-        and @dwell == Dwell { target, gathered: min(gathered, target.dwell_time) }
-        and @positions == positions
+        and @progress == Progress { target, gathered: min(gathered, target.dwell_time), positions }
     }
   } else {
-    result is none and @dwell == if event is :blink { old @dwell } else { none }
+    result is none and @progress == if event is :blink { old @progress } else { none }
   }
-
-  claim if event is :blink { @positions == old @positions }
 
   @since_choice = proof_only(@since_choice + [event])
   previous = @previous.take()
-  if event is :interruption { @dwell = none }
+  if event is :interruption { @progress = none }
   :look(look) = event else return none
   @previous = look.time
 
   if @awaited is some(choice) and not is_away_from(choice, look) { return none }
   @awaited = none
 
-  @positions = if @dwell?.target == look.target { @positions + 1 } else { 1 }
-  @dwell = continued(@dwell, previous, look)
-  dwell = try @dwell
-  if dwell.gathered < dwell.target.dwell_time or @positions < positions_needed { return none }
+  @progress = continued(@progress, previous, look)
+  dwell = try @progress
+  if not dwell.is_complete() { return none }
 
-  @dwell = none
+  @progress = none
   @awaited = Choice { number: dwell.target.number, place: look.place }
   @latest_choice = proof_only(@awaited)
   @since_choice = proof_only([])
@@ -135,16 +156,16 @@ pub fn DwellTimer.note(edit self, event: Event) -> Int? {
 }
 
 // What's left of a dwell after a position, or the new one that it begins.
-fn continued(dwell: Dwell?, previous: Duration?, look: Look) -> Dwell? {
+fn continued(progress: Progress?, previous: Duration?, look: Look) -> Progress? {
   target = try look.target
   step = if previous is some(time) { min(look.time - time, longest_step) } else { 0s }
-  gathered = if dwell is some(earlier) and earlier.target == target {
-    earlier.gathered + step
+  (gathered, positions) = if progress is some(earlier) and earlier.target == target {
+    (earlier.gathered + step, earlier.positions + 1)
   } else {
-    0s
+    (0s, 1)
   }
 
-  Dwell { target, gathered: min(gathered, target.dwell_time) }
+  Progress { target, gathered: min(gathered, target.dwell_time), positions }
 }
 
 fn is_away_from(choice: Choice, look: Look) -> Bool {
