@@ -74,9 +74,10 @@ fn Reach.new(step: Int) -> Reach {
 }
 
 // How far a sample stands above a ring around it, or none unless that's more than `to_beat`.
-// This runs all over a window, so it saves time by reading raw samples. In a close-up, a hot pixel
-// spoils only the few places that read it, and a pupil has others. A survey's can't be mended.
-fn prominence(pair: Pair, x: Int, y: Int, reach: Reach, to_beat: Int) -> Int? {
+// Most of a search's time is spent here, so it's inline, and reads raw samples. In a close-up, a
+// hot pixel spoils only the few places that read it, and a pupil has others. In a survey, there's
+// no telling which pixels are hot.
+inline fn prominence(pair: Pair, x: Int, y: Int, reach: Reach, to_beat: Int) -> Int? {
   Reach { plateau, straight, diagonal } = reach
   if not pair.has(x - plateau, y - plateau) or not pair.has(x + plateau, y + plateau) {
     return none
