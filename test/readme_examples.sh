@@ -14,20 +14,31 @@ stet new "$work/user" tool empty
 cd "$work/user"
 stet add ../gaze local/gaze
 
-# Runs example number $1, and expects $3 of its lines to match $2.
-expect_lines() {
-  awk -v wanted="$1" '/^```/ { inside = /stet/ && ++seen == wanted; next } inside' "$readme" \
-    > src/main.stet
-  stet build src/main.stet -o "$work/example"
-  "$work/example" > "$work/output"
-  cat "$work/output"
-  [ "$(grep -c "$2" "$work/output")" = "$3" ]
+# Prints block number $2, of those in language $1.
+block() {
+  awk -v fence="\`\`\`$1" -v wanted="$2" \
+    '/^```/ { inside = $0 == fence && ++seen == wanted; next } inside' "$readme"
 }
 
-expect_lines 1 '^pointer at' 3
-expect_lines 2 '^chose' 1
-grep -q '^chose 1 at' "$work/output"
-grep -q 'of 600ms on 1$' "$work/output"
-expect_lines 3 ' of ' 2
-grep -Eq '^3[12][0-9], 1[78][0-9] of 1280 by 720$' "$work/output"
-grep -Eq '^2[56][0-9], 1[89][0-9] of 1024 by 768$' "$work/output"
+# Runs example number $1, and expects it to print what README.md shows.
+run_example() {
+  block stet "$1" > src/main.stet
+  stet build src/main.stet -o "$work/example"
+  "$work/example" > "$work/output"
+  block text "$1" | diff - "$work/output"
+}
+
+# Expects $2 of the output's lines to match $1.
+expect_lines() {
+  [ "$(grep -Ec "$1" "$work/output")" = "$2" ]
+}
+
+run_example 1
+expect_lines '^pointer at' 3
+expect_lines '^3[12][0-9], 1[78][0-9] of 1280 by 720$' 1
+expect_lines '^2[56][0-9], 1[89][0-9] of 1024 by 768$' 1
+
+run_example 2
+expect_lines '^chose' 1
+expect_lines '^chose 1 at' 1
+expect_lines 'of 600ms on 1$' 3

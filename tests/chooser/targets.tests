@@ -1,14 +1,14 @@
 // Replacing the list of targets, and which of them a look is on.
 
 import ../../camera { Camera }
-import ../../choosing { Target }
+import ../../choosing { Chooser, Target }
 import ../../gaze { Position }
 import ../../simulator { Glare, Point, Scene, Simulator, Sitter }
 import ../helpers/choosers {
   choices, dwelling_chooser, expect_no_dwell, first_target, nine_dot_chooser, positions_to_choose,
   positions_to_choose_with, preset_chooser_looking_at, second_target,
 }
-import ../helpers/display { middle, upper_left }
+import ../helpers/display { middle, screen, upper_left }
 import ../helpers/sitter { look_at, look_at_place }
 
 with Camera, Sitter = Simulator()
@@ -84,7 +84,7 @@ test "no look chooses a target that's just off the screen" {
   expect_no_dwell(edit chooser, 200)
 }
 
-test "targets as small and close as README.md advises are chosen in turn, in a corner" {
+test "targets of 40 pixels, 100 apart, are chosen in turn, in a corner" {
   set_time_limit(120s)
   (pupil_radius, glare) = each((14.0, none), (22.0, some(Glare {})))
   Sitter.set_scene(Scene { pupil_radius })
@@ -109,4 +109,41 @@ test "a list of thousands of targets is accepted, and the right one is chosen" {
   var chooser = preset_chooser_looking_at(middle, targets)
   look_at(upper_left)
   expect positions_to_choose(edit chooser) == 151
+}
+
+// Expects a look to choose target 4, which is in the middle of nine squares around that pixel.
+fn Chooser.expect_middle_square(edit self, pixel: Position, side: Int, apart: Int) {
+  look_at(pixel)
+  _ = choices(edit self, 150)
+  @set_targets(List.filled_by(9, number => {
+    left = pixel.x + (number % 3 - 1) * apart - side / 2
+    top = pixel.y + (number / 3 - 1) * apart - side / 2
+    Target { number, left, top, width: side, height: side }
+  }))
+
+  expect choices(edit self, 200) == [4]
+}
+
+test "the targets that README.md advises allow for a wide pupil, in a top corner" {
+  set_time_limit(120s)
+  Sitter.set_scene(Scene { pupil_radius: 22.0 })
+  var chooser = nine_dot_chooser()
+  Sitter.set_scene(Scene { pupil_radius: 14.0 })
+  chooser.expect_middle_square(Position { x: 1860, y: 43 }, side: 60, apart: 120)
+}
+
+test "the targets that README.md advises allow for a speck by the only usable reflection" {
+  set_time_limit(120s)
+  var chooser = nine_dot_chooser()
+  speck = Glare { offset: Point(1.5, -1.5), radius: -2.5 }
+  Sitter.set_scene(Scene { on_axis_glare: speck, off_axis_glare: Glare {} })
+  chooser.expect_middle_square(Position { x: 430, y: 320 }, side: 60, apart: 120)
+}
+
+test "the targets that README.md advises allow for a look beside a corner dot" {
+  set_time_limit(120s)
+  var chooser = Chooser(screen)
+  corner = Position { x: 192, y: 108 }
+  chooser.calibrate(dot => look_at(if dot == corner { Position { x: 292, y: 108 } } else { dot }))
+  chooser.expect_middle_square(corner, side: 120, apart: 180)
 }
